@@ -97,3 +97,5 @@ pub fn after_draw(tickets: [Family], pointer: Int) -> List<Family> {
 
   left
 }
+
+pub fn points_for(run_length: Int) -> Int { run_length * run_length }
