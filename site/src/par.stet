@@ -80,6 +80,21 @@ pub fn par_of(tickets: List<Family>) -> Int {
   search.par(tickets)
 }
 
+// Returns a ticket to stop on that keeps par within reach.
+pub fn best_stop(tickets: List<Family>) -> Int {
+  require not tickets.is_empty()
+  claim 0 <= result < tickets.size and best_from(tickets, result) == best_score(tickets)
+
+  var search = Search {}, best = 0
+  for pointer in 1..tickets.size {
+    invariant 0 <= best < pointer and best_from(tickets, best) == best_among(tickets, pointer)
+
+    if search.par_from(tickets, pointer) > search.par_from(tickets, best) { best = pointer }
+  }
+
+  best
+}
+
 pub proof fn no_game_beats_par(tickets: [Family], stops: [Int]) {
   claim score_of(tickets, stops) <= best_score(tickets)
   decreases stops.size
