@@ -1,0 +1,12 @@
+// Ways to play a fair through, for tests of the rules.
+import ./par { best_stop }
+import ./season { Season }
+
+pub fn play_to_par(edit season: Season) {
+  while not season.raffle.is_over() { season.draw(best_stop(season.raffle.tickets)) }
+}
+
+// Draws each of the Luckhursts' runs before anything has joined them up.
+pub fn play_badly(edit season: Season) {
+  while not season.raffle.is_over() { season.draw(season.raffle.tickets.find(:luckhurst) else 0) }
+}
