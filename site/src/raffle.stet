@@ -24,7 +24,7 @@ pub type Raffle {
   // There's one prize for each ticket that has left the wheel.
   claim @draws.sum(draw => draw.length) + @tickets.size == @dealt.size
 
-pub fn Raffle.new(tickets: List<Family>) -> Raffle {
+pub fn Raffle.new(take tickets: List<Family>) -> Raffle {
   claim result.dealt == tickets and result.tickets == tickets and result.draws.is_empty()
 
   par = par_of(tickets)

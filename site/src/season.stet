@@ -1,6 +1,7 @@
 // A year of fairs, and the suspicion that builds up over it.
 import ./fair { Fair }
 import ./raffle { Raffle }
+import ./wheel { points_for }
 
 pub const first_year = 1953
 
@@ -42,19 +43,20 @@ pub fn Season.move_on(edit self) {
 }
 
 // This is a percentage, and reaches 100 if the Luckhursts win with every ticket at once, at every
-// fair.
+// fair. Streaks count as they score, so ordinary luck is hardly noticed.
 pub fn Season.suspicion(self) -> Int {
-  @raffles().sum(raffle => raffle.streak()) * 100 / Fair.all.sum(fair => fair.lucky_tickets)
+  most = Fair.all.sum(fair => points_for(fair.lucky_tickets))
+  @raffles().sum(raffle => points_for(raffle.streak())) * 100 / most
 }
 
 // Each clean sweep is enough to move the parish on by one mood.
 pub table Mood  | least_suspicion: Int | title: Str {
   calm          | 0                    | "Nobody suspects a thing"
-  curious       | 10                   | "Eyebrows are raised"
-  watchful      | 25                   | "Curtains are twitching"
-  indignant     | 45                   | "Letters are being written"
-  investigating | 65                   | "An inquiry is sitting"
-  scandalized   | 90                   | "The Bishop has been told"
+  curious       | 5                    | "Eyebrows are raised"
+  watchful      | 15                   | "Curtains are twitching"
+  indignant     | 30                   | "Letters are being written"
+  investigating | 55                   | "An inquiry is sitting"
+  scandalized   | 85                   | "The Bishop has been told"
 }
 
 pub fn Season.mood(self) -> Mood {

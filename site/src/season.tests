@@ -9,8 +9,8 @@ test "a perfect year takes the parish through every mood, and the next year star
     season.move_on()
   }
 
-  // The streaks come to 7, 16, 28, 43 and 61.
-  expect readings.map(it => it.0) == [11, 26, 45, 70, 100]
+  // The squares of the streaks add up to 49, 130, 274, 499 and 823.
+  expect readings.map(it => it.0) == [5, 15, 33, 60, 100]
   expect readings.map(it => it.1) == Mood.all[1..]
   expect (season.year, season.fair(), season.suspicion()) == (1954, :easter, 0)
 }
@@ -27,7 +27,7 @@ test "restarting a fair forgets its streak, and keeps the earlier ones" {
   play_badly(edit season)
   season.move_on()
   play_to_par(edit season)
-  expect season.suspicion() == (3 + 9) * 100 / 61
+  expect season.suspicion() == (9 + 81) * 100 / 823
   season.restart_fair()
-  expect season.suspicion() == 3 * 100 / 61 and season.fair() == :may
+  expect season.suspicion() == 9 * 100 / 823 and season.fair() == :may
 }
