@@ -1,0 +1,11 @@
+.page {
+  display: grid;
+  grid-template: auto 1fr / minmax(0, 1fr);
+  gap: 0.5rem;
+  min-height: 100dvh;
+  padding: 2.6rem max(1rem, 50vw - 38rem) 1.25rem;
+}
+
+h1 { margin: 0; font: bold clamp(1.3rem, 5.6vw, 2.25rem) / 1.1 var(--font-heading) }
+h1 em { color: var(--red) }
+.fairground { display: grid; grid-template-areas: "stage" }

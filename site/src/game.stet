@@ -1,0 +1,33 @@
+// The game in progress: the season, and the wheel that's turning.
+import ./season { Season, first_year }
+import ./sectors { lay_out }
+import ./spin { Angle, middle_of, speed_after, ticket_under, turned }
+
+// After a stall, the wheel carries on from about where it was last seen.
+const longest_frame = 100.0
+
+pub var season = Season(first_year)
+pub var angle: Angle = middle_of(0, @season.raffle.tickets.size)
+pub var is_running = false
+
+pub live raffle = @season.raffle
+pub live speed = speed_after(@raffle.draws.size, false)
+pub live layout = lay_out(@raffle.tickets, List.filled(@raffle.tickets.size, 1.0))
+
+// The one control. It starts a still wheel, and stops a turning one just where it was last drawn.
+pub fn press() {
+  if @raffle.is_over() { return }
+  if @is_running { @season.draw(ticket_under(@angle, @raffle.tickets.size)) }
+  @is_running = not @raffle.is_over()
+}
+
+task animate {
+  run while @is_running
+
+  var last_frame = await Window.next_frame()
+  loop {
+    now = await Window.next_frame()
+    @angle = turned(@angle, @speed, min(now - last_frame, longest_frame))
+    last_frame = now
+  }
+}

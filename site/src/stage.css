@@ -1,0 +1,26 @@
+.stage { grid-area: stage; display: grid; justify-items: center; align-content: end }
+
+.wheel-box {
+  width: min(100%, max(15rem, (100dvh - 11.5rem) * 0.9));
+  cursor: pointer;
+  user-select: none;
+  touch-action: manipulation;
+  -webkit-tap-highlight-color: transparent;
+}
+
+#lever {
+  position: relative;
+  width: min(21rem, 80%);
+  height: 3.75rem;
+  margin-top: -1.25rem;
+  border: 3px solid var(--ink);
+  border-radius: 1rem;
+  background: var(--gold);
+  box-shadow: 0 5px 0 var(--ink);
+  color: var(--ink);
+  font: bold 1.6rem var(--font-heading);
+  touch-action: manipulation;
+}
+
+#lever.stop { background: var(--red); color: white }
+#lever:active { translate: 0 4px; box-shadow: 0 1px 0 var(--ink) }

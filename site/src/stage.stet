@@ -1,0 +1,23 @@
+// The wheel and the button under it. Pressing either one starts or stops the wheel.
+import ./game
+import ./wheel_view { Wheel }
+
+// Timing matters, so a press counts as the pointer goes down, and not when it comes up.
+fn press_with(event: PointerEvent) {
+  if event.button == 0 { game.press() }
+}
+
+pub view Stage() {
+  <section class="stage" aria-label="The raffle">
+    <div class="wheel-box" on.pointerdown={press_with(event)}><Wheel/></div>
+    // A click with no count comes from a keyboard or a screen reader, and had no pointerdown.
+    <button
+      id="lever"
+      class.stop={game.is_running}
+      on.pointerdown={press_with(event)}
+      on.click={if event.click_count == 0 { game.press() }}
+    >
+      if game.is_running { "Stop!" } else { "Spin the wheel" }
+    </button>
+  </section>
+}

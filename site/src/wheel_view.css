@@ -1,0 +1,15 @@
+.wheel { display: block; width: 100%; overflow: visible }
+.stand { fill: #a8703f; stroke: var(--ink); stroke-width: 3; stroke-linejoin: round }
+.rim { fill: var(--red); stroke: var(--ink); stroke-width: 3 }
+.backing { fill: var(--ink); stroke: var(--paper); stroke-width: 3 }
+.bulb { fill: #fff3c4; stroke: #7d1f1a; stroke-width: 1.5 }
+.hub { fill: var(--paper) }
+
+.pointer path { fill: var(--paper); stroke: var(--ink); stroke-width: 3.5; stroke-linejoin: round }
+.pointer circle { fill: var(--ink) }
+
+.ticket { color: var(--ink) }
+.paper { fill: var(--family); stroke: var(--ink); stroke-width: 1.5; stroke-linejoin: round }
+.perforation { fill: none; stroke: var(--ink); stroke-width: 1.5; stroke-dasharray: 2 4; opacity: 0.55 }
+.crest { font-size: 24px }
+.ticket text { fill: var(--ink); font: bold 15px var(--font-heading); dominant-baseline: central }

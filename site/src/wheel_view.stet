@@ -1,0 +1,50 @@
+// The raffle wheel, drawn round the origin with its pointer at the top.
+import ./crest { Crest }
+import ./game
+import ./sectors { Sector, arc_path, band_path, point }
+import ./spin { degrees }
+
+const inner_radius = 86.0
+const stub_radius = 190.0
+const outer_radius = 236.0
+const bulbs = 24
+
+pub view Wheel() {
+  <svg class="wheel" viewBox="-280 -298 560 620" role="img" aria-label="The raffle wheel">
+    <path class="stand" d="M -30 0 L -150 316 H -112 L 0 40 L 112 316 H 150 L 30 0 Z"/>
+    <circle class="rim" r="266"/>
+    <circle class="backing" r="241"/>
+    <g class="face" transform="rotate({degrees(game.angle)})">
+      for bulb in 0..bulbs {
+        <circle
+          class="bulb"
+          r="5.5"
+          transform="translate({point(253.5, F64(bulb * 360 / bulbs))})"
+        />
+      }
+      <Tickets layout={game.layout}/>
+    </g>
+    <circle class="hub" r="80"/>
+    <g class="pointer">
+      <path d="M 0 -222 L -17 -270 A 18 18 0 1 1 17 -270 Z"/>
+      <circle cy="-276" r="6"/>
+    </g>
+  </svg>
+}
+
+pub view Tickets(layout: [Sector]) {
+  for index, sector in layout key index { <Ticket sector={sector}/> }
+}
+
+// The tickets go anticlockwise, so that they reach the pointer in order as the wheel turns
+// clockwise.
+view Ticket(sector: Sector) {
+  <g class="ticket family-{sector.family.name}" transform="rotate({-sector.middle})">
+    <path class="paper" d={band_path(inner_radius, outer_radius, sector.width)}/>
+    <path class="perforation" d={arc_path(stub_radius, sector.width)}/>
+    <svg x="-14" y="-227" width="28" height="28" viewBox="0 0 24 24" class="crest">
+      <Crest family={sector.family} width="24" height="24"/>
+    </svg>
+    <text transform="translate(0 -182) rotate(90)">{sector.family.surname}</text>
+  </g>
+}
