@@ -6,6 +6,7 @@
   padding: 2.6rem max(1rem, 50vw - 38rem) 1.25rem;
 }
 
+.top { display: flex; flex-wrap: wrap; gap: 0.5rem 1rem; align-items: center; justify-content: space-between }
 h1 { margin: 0; font: bold clamp(1.3rem, 5.6vw, 2.25rem) / 1.1 var(--font-heading) }
 h1 em { color: var(--red) }
 .fairground { display: grid; grid-template-areas: "stage" }

@@ -1,8 +1,9 @@
+import ./controls { Toolbar }
 import ./stage { Stage }
 
 view Page() {
-  <div class="page light">
-    <header class="top"><h1>"The " <em>"Suspiciously"</em> " Lucky Family"</h1></header>
+  <div class="page light" on.keydown={controls.hear_key(event)}>
+    <header class="top"><h1>"The " <em>"Suspiciously"</em> " Lucky Family"</h1><Toolbar/></header>
     <main class="fairground"><Stage/></main>
   </div>
 }

@@ -21,6 +21,25 @@ pub fn press() {
   @is_running = not @raffle.is_over()
 }
 
+pub fn pause() { @is_running = false }
+
+pub fn restart_fair() {
+  @season.restart_fair()
+  reset_wheel()
+}
+
+fn reset_wheel() {
+  @is_running = false
+  @angle = middle_of(0, @raffle.dealt.size)
+}
+
+task pause_when_away {
+  loop {
+    await Window.wait_for(["blur", "visibilitychange"])
+    pause()
+  }
+}
+
 task animate {
   run while @is_running
 

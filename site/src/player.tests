@@ -25,9 +25,9 @@ pub fn wait_for_ticket(tab: BrowserTab, ticket: Int) {
 
 // Stops on each of these tickets in turn, and starts the wheel first if it's still.
 pub fn play(tab: BrowserTab, stops: [Int]) {
-  if tab.is_visible("Spin the wheel") { tab.click("Spin the wheel") }
+  if tab.is_visible("Spin the wheel") { tab.press("space") }
   for ticket in stops {
     wait_for_ticket(tab, ticket)
-    tab.click("Stop!")
+    tab.press("space")
   }
 }

@@ -15,6 +15,7 @@ pub view Stage() {
       id="lever"
       class.stop={game.is_running}
       on.pointerdown={press_with(event)}
+      on.keydown.enter={if event.repeat { event.prevent_default() }}
       on.click={if event.click_count == 0 { game.press() }}
     >
       if game.is_running { "Stop!" } else { "Spin the wheel" }

@@ -8,7 +8,7 @@ test "the wheel waits to be spun, and the first press draws nothing" {
   start = rotation(tab, ".face")
   wait(2s)
   expect rotation(tab, ".face") == start
-  tab.click("Spin the wheel")
+  tab.press("space")
   wait(1s)
   expect rotation(tab, ".face") > start and wheel_on(tab) == "FLLPPPLLBBLLLF"
 }
@@ -21,17 +21,19 @@ test "a press takes the run that's drawn under the pointer" {
   expect wheel_on(tab) == left
 }
 
-test "the wheel itself can be pressed" {
+test "a click on the button or the wheel is one press" {
+  set_time_limit(120s)
+  target = css(each("#lever", ".wheel"))
   tab = open_tab("/")
-  tab.click(css(".wheel"))
-  wait_for_ticket(tab, 8)
-  tab.click(css(".wheel"))
-  expect wheel_on(tab) == "FLLPPPLLLLLF"
+  tab.click(target)
+  wait_for_ticket(tab, 1)
+  tab.click(target)
+  expect wheel_on(tab) == "FPPPLLBBLLLF"
 }
 
 test "the wheel quickens with each draw" {
   tab = open_tab("/")
-  tab.click("Spin the wheel")
+  tab.press("space")
   for degrees_a_second in [54.0, 66.0, 78.0] {
     wait(100ms)
     start = rotation(tab, ".face")

@@ -1,0 +1,85 @@
+// The keyboard, the buttons along the top, and the help that explains them.
+import icons { Icon }
+import widgets/dialog
+import widgets/shortcuts { Command }
+import ./game
+import ./raffle { Rosette }
+
+type Control = press | pause | restart | help
+
+var listener = shortcuts.Listener()
+var is_help_open = false
+
+live commands = [
+  Command { id: Control.press, label: "Spin or stop the wheel", keys: "space" },
+  Command { id: Control.pause, label: "Pause to think", keys: "p" },
+  Command { id: Control.restart, label: "Restart this fair", keys: "r" },
+  Command { id: Control.help, label: "How to play", keys: "?" },
+]
+
+pub fn hear_key(event: KeyEvent) {
+  control = @listener.press(event, @commands) else return
+
+  // Holding Space mustn't draw run after run.
+  if not event.repeat { use(control) }
+}
+
+fn use(control: Control) {
+  match control {
+    :press => game.press()
+    :pause => game.pause()
+    :restart => game.restart_fair()
+    :help => {
+      game.pause()
+      @is_help_open = true
+    }
+  }
+}
+
+pub view Toolbar() {
+  // Space works the button that has the focus, so a mouse click hands the focus back to the wheel.
+  <div
+    class="toolbar"
+    on.keydown={if event.key == " " { event.stop_propagation() }}
+    on.click={if event.click_count > 0 { Window.focus("lever") }}
+  >
+    <Tool icon={icons.pause} label="Pause" on.click={use(:pause)}/>
+    <Tool icon={icons.rotate_ccw} label="Restart" on.click={use(:restart)}/>
+    <Tool icon={icons.circle_question_mark} label="Help" on.click={use(:help)}/>
+  </div>
+  if @is_help_open { <Help/> }
+}
+
+view Tool(icon: icons.Drawing, label: Str, ...button) {
+  <button class="tool" ...><Icon name={icon}/>{label}</button>
+}
+
+action close_help() {
+  skip if running
+
+  @is_help_open = false
+  await next_draw()
+  Window.focus("lever")
+}
+
+view Help() {
+  <dialog.Dialog class="help" aria-label="How to play" on.close={close_help()}>
+    <h2 tabindex="-1" autofocus>"How to rig a raffle"</h2>
+    <p>
+      "Stop the wheel, and the whole run of matching tickets under the pointer wins. It scores its "
+      "length squared, so 2 in a row make 4, and 10 make 100. Then the gap closes, and the wheel "
+      "quickens."
+    </p>
+    <p>
+      "Clear away the other families first, and the gold Luckhurst tickets join up. If a family is "
+      "on both sides of another, take the middle one first, and they'll join up too."
+    </p>
+    <p>
+      "Par is the most that the wheel in front of you can score. Match it for a first prize. Second "
+      "takes {Rosette.second.percent}% of par, and third {Rosette.third.percent}%. You have five "
+      "fairs in which to get the Bishop's attention."
+    </p>
+    <shortcuts.Sheet commands={@commands}/>
+    <button class="primary" on.click={close_help()}>"Mum's the word"</button>
+  </dialog.Dialog>
+}

@@ -1,0 +1,59 @@
+import test_tabs { css, open_tab, role, wait }
+import ./player { play, rotation, wheel_on }
+
+with test_tabs
+
+const full_wheel = "FLLPPPLLBBLLLF"
+
+test "holding a key down spins the wheel, and draws nothing" {
+  key = each("space", "enter")
+  tab = open_tab("/")
+  tab.focus("Spin the wheel")
+  tab.key_down(key)
+  for _ in 0..3 { tab.key_repeat(key) }
+  tab.key_up(key)
+  expect tab.is_visible("Stop!") and wheel_on(tab) == full_wheel
+}
+
+test "a pause holds the wheel, and carrying on draws nothing" {
+  tab = open_tab("/")
+  tab.press("space")
+  wait(500ms)
+  match each(0..3) {
+    0 => tab.press("p")
+    1 => tab.click("Pause")
+    else => {
+      tab.hide()
+      tab.show()
+    }
+  }
+
+  held_at = rotation(tab, ".face")
+  wait(1s)
+  expect rotation(tab, ".face") == held_at
+  tab.press("space")
+  expect tab.is_visible("Stop!") and wheel_on(tab) == full_wheel
+}
+
+test "Space on another button works that button, and not the wheel" {
+  tab = open_tab("/")
+  tab.press("space")
+  tab.press_in("Pause", "space")
+  expect tab.is_visible("Spin the wheel") and wheel_on(tab) == full_wheel
+}
+
+test "Restart puts the tickets back on a still wheel" {
+  tab = open_tab("/")
+  play(tab, [1])
+  tab.click("Restart")
+  expect tab.is_visible("Spin the wheel") and wheel_on(tab) == full_wheel
+}
+
+test "the help pauses the game, and Space carries on once it's closed" {
+  tab = open_tab("/")
+  tab.press("space")
+  tab.click("Help")
+  expect tab.has_text(role(:dialog), "length squared")
+  tab.click("Mum's the word")
+  expect tab.count(css("dialog")) == 0 and tab.is_focused("Spin the wheel")
+}
