@@ -1,4 +1,5 @@
 // The game in progress: the season, and the wheel that's turning.
+import ./award { Award }
 import ./season { Season, first_year }
 import ./sectors { lay_out }
 import ./spin { Angle, middle_of, speed_after, ticket_under, turned }
@@ -9,16 +10,24 @@ const longest_frame = 100.0
 pub var season = Season(first_year)
 pub var angle: Angle = middle_of(0, @season.raffle.tickets.size)
 pub var is_running = false
+pub var award: Award? = none
 
 pub live raffle = @season.raffle
 pub live speed = speed_after(@raffle.draws.size, false)
-pub live layout = lay_out(@raffle.tickets, List.filled(@raffle.tickets.size, 1.0))
+
+pub live layout =
+  @award?.layout() else lay_out(@raffle.tickets, List.filled(@raffle.tickets.size, 1.0))
 
 // The one control. It starts a still wheel, and stops a turning one just where it was last drawn.
 pub fn press() {
-  if @raffle.is_over() { return }
-  if @is_running { @season.draw(ticket_under(@angle, @raffle.tickets.size)) }
+  if @award is not none or @raffle.is_over() { return }
+  if @is_running { draw() }
   @is_running = not @raffle.is_over()
+}
+
+fn draw() {
+  @award = Award(@raffle.tickets, @angle)
+  @season.draw(ticket_under(@angle, @raffle.tickets.size))
 }
 
 pub fn pause() { @is_running = false }
@@ -30,6 +39,7 @@ pub fn restart_fair() {
 
 fn reset_wheel() {
   @is_running = false
+  @award = none
   @angle = middle_of(0, @raffle.dealt.size)
 }
 
@@ -41,12 +51,22 @@ task pause_when_away {
 }
 
 task animate {
-  run while @is_running
+  run while @is_running or @award is not none
 
   var last_frame = await Window.next_frame()
   loop {
     now = await Window.next_frame()
-    @angle = turned(@angle, @speed, min(now - last_frame, longest_frame))
+    advance(min(now - last_frame, longest_frame))
     last_frame = now
+  }
+}
+
+fn advance(milliseconds: F64) {
+  if edit @award is some(award) {
+    award.advance(milliseconds)
+    @angle = award.angle()
+    if award.is_done() { @award = none }
+  } else {
+    @angle = turned(@angle, @speed, milliseconds)
   }
 }

@@ -23,11 +23,16 @@ pub fn wait_for_ticket(tab: BrowserTab, ticket: Int) {
   expect becomes_true(20s, () => not (leeway < distance_to_pointer(tab, ticket) < 360.0 - leeway))
 }
 
+pub fn wait_for_award(tab: BrowserTab) {
+  expect becomes_true(5s, () => tab.count(css(".worth.won")) == 0)
+}
+
 // Stops on each of these tickets in turn, and starts the wheel first if it's still.
 pub fn play(tab: BrowserTab, stops: [Int]) {
   if tab.is_visible("Spin the wheel") { tab.press("space") }
   for ticket in stops {
     wait_for_ticket(tab, ticket)
     tab.press("space")
+    wait_for_award(tab)
   }
 }

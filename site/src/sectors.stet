@@ -2,7 +2,8 @@
 import math { tau }
 import ./family { Family }
 
-pub data Sector { family: Family, middle: F64, width: F64 }
+// `lift` goes from 0 to 1 as a winning ticket comes off the wheel.
+pub data Sector { family: Family, middle: F64, width: F64, lift: F64 = 0.0 }
 
 // Gives each ticket a share of the circle in proportion to its weight.
 pub fn lay_out(tickets: [Family], weights: [F64]) -> List<Sector> {

@@ -23,4 +23,5 @@
 }
 
 #lever.stop { background: var(--red); color: white }
+#lever[aria-disabled="true"] { background: var(--paper); color: var(--ink); opacity: 1 }
 #lever:active { translate: 0 4px; box-shadow: 0 1px 0 var(--ink) }

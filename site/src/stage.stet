@@ -14,11 +14,18 @@ pub view Stage() {
     <button
       id="lever"
       class.stop={game.is_running}
+      aria-disabled={game.award is not none}
       on.pointerdown={press_with(event)}
       on.keydown.enter={if event.repeat { event.prevent_default() }}
       on.click={if event.click_count == 0 { game.press() }}
     >
-      if game.is_running { "Stop!" } else { "Spin the wheel" }
+      if game.award is some(award) {
+        "{award.family().plural} win!"
+      } else if game.is_running {
+        "Stop!"
+      } else {
+        "Spin the wheel"
+      }
     </button>
   </section>
 }

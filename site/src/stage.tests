@@ -1,5 +1,5 @@
 import test_tabs { css, open_tab, wait }
-import ./player { play, rotation, wait_for_ticket, wheel_on }
+import ./player { play, rotation, wait_for_award, wait_for_ticket, wheel_on }
 
 with test_tabs
 
@@ -28,6 +28,7 @@ test "a click on the button or the wheel is one press" {
   tab.click(target)
   wait_for_ticket(tab, 1)
   tab.click(target)
+  wait_for_award(tab)
   expect wheel_on(tab) == "FPPPLLBBLLLF"
 }
 
@@ -44,4 +45,38 @@ test "the wheel quickens with each draw" {
     expect (turn - degrees_a_second).abs() < 1.5
     play(tab, [3])
   }
+}
+
+test "the hub says what the run under the pointer is worth, and then counts it" {
+  tab = open_tab("/")
+  expect tab.texts(css(".worth text")) == ["Finches", "4", "2 × 2"]
+  tab.press("space")
+  wait_for_ticket(tab, 3)
+  expect tab.texts(css(".worth text")) == ["Pikes", "9", "3 × 3"]
+  tab.press("space")
+  expect tab.texts(css(".worth text")) == ["Pikes", "+1", "1 × 1"]
+  wait(400ms)
+  expect tab.texts(css(".worth text")) == ["Pikes", "+9", "3 × 3"] and tab.is_visible("Pikes win!")
+}
+
+test "presses while the prizes are counted draw nothing more" {
+  tab = open_tab("/")
+  for _ in 0..5 {
+    tab.press("space")
+    wait(100ms)
+  }
+
+  wait_for_award(tab)
+  expect wheel_on(tab) == "LLPPPLLBBLLL" and tab.is_visible("Stop!")
+}
+
+test "during the count, a pause keeps the draw and a restart forgets it" {
+  (key, left) = each(("p", "LLPPPLLBBLLL"), ("r", "FLLPPPLLBBLLLF"))
+  tab = open_tab("/")
+  tab.press("space")
+  tab.press("space")
+  wait(200ms)
+  tab.press(key)
+  wait(2s)
+  expect wheel_on(tab) == left and tab.is_visible("Spin the wheel")
 }

@@ -5,6 +5,11 @@
 .bulb { fill: #fff3c4; stroke: #7d1f1a; stroke-width: 1.5 }
 .hub { fill: var(--paper) }
 
+.worth circle { fill: none; stroke: var(--family); stroke-width: 5 }
+.worth.won circle { fill: var(--family) }
+.worth text { fill: var(--ink); font: bold 19px var(--font-heading); text-anchor: middle }
+.worth .points { font-size: 52px }
+
 .pointer path { fill: var(--paper); stroke: var(--ink); stroke-width: 3.5; stroke-linejoin: round }
 .pointer circle { fill: var(--ink) }
 

@@ -1,8 +1,10 @@
 // The raffle wheel, drawn round the origin with its pointer at the top.
 import ./crest { Crest }
+import ./family { Family }
 import ./game
 import ./sectors { Sector, arc_path, band_path, point }
-import ./spin { degrees }
+import ./spin { degrees, ticket_under }
+import ./wheel { points_for, run_at }
 
 const inner_radius = 86.0
 const stub_radius = 190.0
@@ -24,12 +26,33 @@ pub view Wheel() {
       }
       <Tickets layout={game.layout}/>
     </g>
-    <circle class="hub" r="80"/>
+    <Hub/>
     <g class="pointer">
       <path d="M 0 -222 L -17 -270 A 18 18 0 1 1 17 -270 Z"/>
       <circle cy="-276" r="6"/>
     </g>
   </svg>
+}
+
+// The hub says what the run under the pointer is worth, and counts up its prizes when it wins.
+view Hub() {
+  <circle class="hub" r="80"/>
+  if game.award is some(award) {
+    <Worth family={award.family()} length={award.counted()} is_won={true}/>
+  } else if not game.raffle.is_over() {
+    tickets = game.raffle.tickets
+    pointer = ticket_under(game.angle, tickets.size)
+    <Worth family={tickets[pointer]} length={run_at(tickets, pointer).length} is_won={false}/>
+  }
+}
+
+view Worth(family: Family, length: Int, is_won: Bool) {
+  <g class="worth family-{family.name}" class.won={is_won}>
+    <circle r="74"/>
+    <text y="-28">{family.plural}</text>
+    <text y="20" class="points">"{if is_won { "+" } else { "" }}{points_for(length)}"</text>
+    <text y="47">"{length} × {length}"</text>
+  </g>
 }
 
 pub view Tickets(layout: [Sector]) {
@@ -39,7 +62,12 @@ pub view Tickets(layout: [Sector]) {
 // The tickets go anticlockwise, so that they reach the pointer in order as the wheel turns
 // clockwise.
 view Ticket(sector: Sector) {
-  <g class="ticket family-{sector.family.name}" transform="rotate({-sector.middle})">
+  <g
+    class="ticket family-{sector.family.name}"
+    transform="rotate({-sector.middle})"
+    opacity={1.0 - sector.lift}
+    style.scale="{1.0 + 0.3 * sector.lift}"
+  >
     <path class="paper" d={band_path(inner_radius, outer_radius, sector.width)}/>
     <path class="perforation" d={arc_path(stub_radius, sector.width)}/>
     <svg x="-14" y="-227" width="28" height="28" viewBox="0 0 24 24" class="crest">
