@@ -9,4 +9,13 @@
 .top { display: flex; flex-wrap: wrap; gap: 0.5rem 1rem; align-items: center; justify-content: space-between }
 h1 { margin: 0; font: bold clamp(1.3rem, 5.6vw, 2.25rem) / 1.1 var(--font-heading) }
 h1 em { color: var(--red) }
-.fairground { display: grid; grid-template-areas: "stage" }
+
+.fairground {
+  display: grid;
+  grid-template: "stage ." 1fr "stage board" auto "stage ." 1fr "stage crowd" auto / minmax(0, 1fr) minmax(0, min(33rem, 46%));
+  column-gap: 2rem;
+}
+
+@media (width < 52rem) and (orientation: portrait) {
+  .fairground { grid-template: "stage" auto "board" auto "crowd" 1fr / minmax(0, 1fr); row-gap: 1.1rem }
+}

@@ -1,9 +1,10 @@
+import ./board { Board }
 import ./controls { Toolbar }
 import ./stage { Stage }
 
 view Page() {
   <div class="page light" on.keydown={controls.hear_key(event)}>
     <header class="top"><h1>"The " <em>"Suspiciously"</em> " Lucky Family"</h1><Toolbar/></header>
-    <main class="fairground"><Stage/></main>
+    <main class="fairground"><Stage/><Board/></main>
   </div>
 }

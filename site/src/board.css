@@ -1,0 +1,46 @@
+.board {
+  grid-area: board;
+  display: grid;
+  gap: clamp(0.4rem, 1.5vh, 1rem);
+  padding: clamp(0.6rem, 2vh, 1.3rem) 1.25rem;
+  border: 8px solid #a8703f;
+  border-radius: 0.6rem;
+  background: #29403a;
+  box-shadow: 0 0 0 3px var(--ink), inset 0 0 2.5rem #0005;
+  color: #f4f1e4;
+}
+
+header { display: flex; flex-wrap: wrap; align-items: baseline; justify-content: space-between }
+h2 { margin: 0; font: bold 1.6rem / 1.1 var(--font-heading) }
+p { margin: 0 }
+header p, dt { color: #bfd3c8; font-size: 0.8rem }
+dl { display: flex; justify-content: space-between; gap: 0.5rem; margin: 0 }
+dd { margin: 0; font: bold 2.1rem / 1.1 var(--font-heading); font-variant-numeric: lining-nums }
+.score dd, strong { color: var(--gold) }
+.record { min-height: 4.2rem; font-size: 1rem; line-height: 1.4 }
+
+.draws { display: flex; flex-wrap: wrap; gap: 0.35rem; margin: 0; padding: 0; list-style: none }
+.draws li { display: flex; align-items: center; margin: 0; font: bold 0.9rem var(--font-sans) }
+.draws small { padding: 0.15rem 0.35rem; border-radius: 0 4px 4px 0; background: var(--red); color: white }
+
+.stub {
+  display: flex;
+  align-items: center;
+  gap: 0.25rem;
+  padding: 0.35rem 0.65rem;
+  border-radius: 3px;
+  background: var(--family);
+  color: var(--ink);
+  mask: radial-gradient(circle at 4px 50%, transparent 4px, black 4.5px) -4px;
+}
+
+.suspicion { display: flex; flex-wrap: wrap; justify-content: space-between; gap: 0.25rem; font-size: 0.9rem }
+.track { width: 100%; height: 0.8rem; padding: 1px; border: 2px solid; border-radius: 1rem }
+.track div { height: 100%; border-radius: 1rem; background: #ee6558; transition: width 1s }
+
+@media (width < 40rem) {
+  .board { padding-inline: 0.7rem }
+  h2 { font-size: 1.25rem }
+  dd { font-size: 1.6rem }
+  .record { font-size: 0.9rem }
+}

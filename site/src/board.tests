@@ -1,0 +1,24 @@
+import test_tabs { css, open_tab }
+import ./player { play }
+
+with test_tabs
+
+// The first wheel is FLLPPPLLBBLLLF, so par is 4 + 9 + 4 + 49.
+test "the board starts with par and the instructions" {
+  tab = open_tab("/")
+  expect tab.texts(css(".board header > *")) == ["Easter Tombola", "1953 · fair 1 of 5"]
+  expect tab.texts(css(".board dt")) == ["Score", "Par", "Still possible", "Turns a minute"]
+  expect tab.texts(css(".board dd")) == ["0", "66", "66", "9.0"]
+  expect tab.has_text(css(".record"), "all 7 at once would make 49.")
+  expect tab.is_visible("Suspicion 0%") and tab.is_visible("Nobody suspects a thing")
+}
+
+test "the board lists each draw, and what a slip cost" {
+  tab = open_tab("/")
+  play(tab, [3, 3])
+
+  // Runs of 4 and 3 make 25, where all 7 would have made 49.
+  expect tab.texts(css(".draws li")) == ["Pikes +9", "Luckhursts +16 cost 24"]
+  expect tab.texts(css(".board dd")) == ["25", "66", "42", "13.0"]
+  expect tab.is_visible("Suspicion 1%")
+}
