@@ -10,8 +10,6 @@
   --font-heading: "Iowan Old Style", "Palatino Linotype", Palatino, Georgia, "Liberation Serif", serif;
 }
 
-body { background: #cfe9ef; color: var(--ink) }
-
 .family-luckhurst { --family: var(--gold) }
 .family-bramley { --family: #f4847c }
 .family-pike { --family: #6fb4ec }

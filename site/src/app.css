@@ -1,4 +1,8 @@
 .page {
+  position: relative;
+  isolation: isolate;
+  overflow: clip;
+  color: var(--ink);
   display: grid;
   grid-template: auto 1fr / minmax(0, 1fr);
   gap: 0.5rem;

@@ -1,9 +1,12 @@
 import ./board { Board }
 import ./controls { Toolbar }
+import ./game
+import ./scenery { Scenery }
 import ./stage { Stage }
 
 view Page() {
   <div class="page light" on.keydown={controls.hear_key(event)}>
+    <Scenery fair={game.season.fair()}/>
     <header class="top"><h1>"The " <em>"Suspiciously"</em> " Lucky Family"</h1><Toolbar/></header>
     <main class="fairground"><Stage/><Board/></main>
   </div>
