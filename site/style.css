@@ -15,3 +15,8 @@
 .family-pike { --family: #6fb4ec }
 .family-finch { --family: #62c49b }
 .family-tolley { --family: #d7b8f3 }
+
+/* The wheel has to turn, but nothing else needs to move. */
+@media (prefers-reduced-motion: reduce) {
+  * { animation: none !important; transition: none !important }
+}

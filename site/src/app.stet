@@ -1,5 +1,6 @@
 import ./board { Board }
 import ./controls { Toolbar }
+import ./crowd { Crowd }
 import ./game
 import ./scenery { Scenery }
 import ./stage { Stage }
@@ -8,6 +9,6 @@ view Page() {
   <div class="page light" on.keydown={controls.hear_key(event)}>
     <Scenery fair={game.season.fair()}/>
     <header class="top"><h1>"The " <em>"Suspiciously"</em> " Lucky Family"</h1><Toolbar/></header>
-    <main class="fairground"><Stage/><Board/></main>
+    <main class="fairground"><Stage/><Board/><Crowd/></main>
   </div>
 }

@@ -1,0 +1,68 @@
+// What the crowd says about the latest draw.
+import ./family { Family }
+import ./raffle { Draw }
+import ./season { Mood, Season }
+
+pub data Remark { speaker: Family, words: Text }
+
+pub fn remark_on(season: Season) -> Remark {
+  (draws, mood) = (season.raffle.draws, season.mood())
+  draw = draws.last() else return Remark { speaker: :luckhurst, words: briefing(mood) }
+  if draw.family != :luckhurst {
+    return Remark {
+      speaker: draw.family,
+      words: thanks(draw, mood, draws.size + season.earlier.size),
+    }
+  }
+
+  if draw.cost > 0 {
+    return Remark { speaker: :luckhurst, words: "Not us, dear. Not yet. Clear the others first." }
+  }
+
+  if season.raffle.tickets.has(:luckhurst) {
+    return Remark {
+      speaker: :luckhurst,
+      words: "A small win, to throw them off the scent. Clever.",
+    }
+  }
+
+  Remark { speaker: :pike, words: "{draw.length} in a row? {outburst(mood)}" }
+}
+
+table briefing(mood: Mood) -> Str {
+  :calm                          => "Ours are the gold ones, dear. Save them for last, and act natural."
+  :curious                       => "If one family is on both sides of another, take the middle first."
+  :watchful                      => "Smile and wave, dear. The Colonel has brought his binoculars."
+  :indignant                     => "Let them write their letters. My nephew is the postman."
+  :investigating or :scandalized => "If anybody asks, we have never met. I've hired a van."
+}
+
+table outburst(mood: Mood) -> Str {
+  :calm          => "Well, it has to be somebody."
+  :curious       => "Jolly good luck. Jolly… good… luck."
+  :watchful      => "I should like a look underneath that wheel."
+  :indignant     => "Marjorie, fetch my good writing paper."
+  :investigating => "Nobody is to leave this field!"
+  :scandalized   => "Get me the Bishop!"
+}
+
+const glad_remarks: List<Text> = [
+  "And we never win anything!",
+  "Ooh, bath salts.",
+  "Isn't that the jam we donated?",
+  "What a beautifully run raffle.",
+  "One can't have too many tea cosies.",
+]
+
+const wary_remarks: List<Text> = [
+  "Why do I feel we're being got rid of?",
+  "Bath salts. Always the bath salts.",
+  "Funny how we always come up early.",
+  "Did that old woman just wink?",
+  "And yet the ham is still on the table.",
+]
+
+fn thanks(draw: Draw, mood: Mood, turn: Int) -> Text {
+  remarks = if mood is :calm | :curious { glad_remarks } else { wary_remarks }
+  "{draw.length.with_noun("prize", "prizes")} for the {draw.family.plural}. {remarks[turn % remarks.size]}"
+}
