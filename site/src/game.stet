@@ -13,6 +13,7 @@ pub var is_running = false
 pub var award: Award? = none
 
 pub live raffle = @season.raffle
+pub live is_news_out = @raffle.is_over() and @award is none
 pub live speed = speed_after(@raffle.draws.size, false)
 
 pub live layout =
@@ -34,6 +35,11 @@ pub fn pause() { @is_running = false }
 
 pub fn restart_fair() {
   @season.restart_fair()
+  reset_wheel()
+}
+
+pub fn move_on() {
+  @season.move_on()
   reset_wheel()
 }
 

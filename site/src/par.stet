@@ -80,7 +80,7 @@ pub fn par_of(tickets: List<Family>) -> Int {
   search.par(tickets)
 }
 
-// Returns a ticket to stop on that keeps par within reach.
+// Returns a ticket to stop on that keeps par within reach. In a tie, the Luckhursts wait till last.
 pub fn best_stop(tickets: List<Family>) -> Int {
   require not tickets.is_empty()
   claim 0 <= result < tickets.size and best_from(tickets, result) == best_score(tickets)
@@ -89,7 +89,8 @@ pub fn best_stop(tickets: List<Family>) -> Int {
   for pointer in 1..tickets.size {
     invariant 0 <= best < pointer and best_from(tickets, best) == best_among(tickets, pointer)
 
-    if search.par_from(tickets, pointer) > search.par_from(tickets, best) { best = pointer }
+    gain = search.par_from(tickets, pointer) - search.par_from(tickets, best)
+    if gain > 0 or (gain == 0 and tickets[best] == :luckhurst) { best = pointer }
   }
 
   best

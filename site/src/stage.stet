@@ -13,6 +13,7 @@ pub view Stage() {
     // A click with no count comes from a keyboard or a screen reader, and had no pointerdown.
     <button
       id="lever"
+      autofocus
       class.stop={game.is_running}
       aria-disabled={game.award is not none}
       on.pointerdown={press_with(event)}

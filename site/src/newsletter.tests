@@ -1,0 +1,36 @@
+import test_tabs { css, open_tab }
+import ./player { play, wheel_on }
+
+with test_tabs
+
+test "a clean sweep makes the news, and leads on to the next fair" {
+  tab = open_tab("/")
+  play(tab, [0, 2, 4, 4])
+  expect tab.texts(css("h2")) == ["Local Family Has Lovely Afternoon"]
+  expect tab.has_text(css(".account"), "14 prizes in 4 draws. The Luckhursts took 7 at one go")
+  expect tab.texts(css(".result p")) == ["66 against a par of 66"]
+  expect tab.attribute(css(".rosette"), "aria-label") == "First prize"
+  expect tab.texts(css(".draws li")) == ["Finches +4", "Pikes +9", "Bramleys +4", "Luckhursts +49"]
+  expect tab.is_visible("Suspicion 5%") and tab.is_visible("Eyebrows are raised")
+
+  tab.press("space")
+  tab.click("On to the May Fair")
+  expect wheel_on(tab) == "TLLLBFFLLPTPLLLLTT" and tab.is_focused("Spin the wheel")
+
+  // Par is 9 for the Tolleys at the seam, 1 + 4 for B and FF, 1 + 4 for PTP, and 81.
+  expect tab.texts(css(".board dd")) == ["0", "100", "100", "9.0"]
+}
+
+test "a slip is pointed out, beside a way to make par, and the wheel can be tried again" {
+  tab = open_tab("/")
+  play(tab, [3, 3, 0, 0, 0])
+  expect tab.texts(css("h2")) == ["Raffle Passes Without Incident"]
+  expect tab.texts(css(".result p")) == ["42 against a par of 66"]
+    and tab.count(css(".rosette")) == 0
+  expect tab.is_visible("24 short of par, which slipped out of reach at draw 2.")
+  expect tab.texts(css("[aria-label='Draws that make par'] li"))
+    == ["Finches +4", "Pikes +9", "Bramleys +4", "Luckhursts +49"]
+
+  tab.click("Try this wheel again")
+  expect wheel_on(tab) == "FLLPPPLLBBLLLF" and tab.is_visible("Suspicion 0%")
+}
