@@ -1,13 +1,16 @@
 // The game in progress: the season, and the wheel that's turning.
+import storage
 import ./award { Award }
-import ./season { Season, first_year }
+import ./progress { Progress }
 import ./sectors { lay_out }
 import ./spin { Angle, middle_of, speed_after, ticket_under, turned }
 
 // After a stall, the wheel carries on from about where it was last seen.
 const longest_frame = 100.0
 
-pub var season = Season(first_year)
+live saved = storage.slot("progress", Progress {}, on.outside_change: follow_other_tab())
+
+pub var season = @saved.value.replay()
 pub var angle: Angle = middle_of(0, @season.raffle.tickets.size)
 pub var is_running = false
 pub var award: Award? = none
@@ -29,17 +32,27 @@ pub fn press() {
 fn draw() {
   @award = Award(@raffle.tickets, @angle)
   @season.draw(ticket_under(@angle, @raffle.tickets.size))
+  save()
 }
 
 pub fn pause() { @is_running = false }
 
 pub fn restart_fair() {
   @season.restart_fair()
+  save()
   reset_wheel()
 }
 
 pub fn move_on() {
   @season.move_on()
+  save()
+  reset_wheel()
+}
+
+fn save() { @saved.set(Progress.of(@season)) }
+
+fn follow_other_tab() {
+  @season = @saved.value.replay()
   reset_wheel()
 }
 

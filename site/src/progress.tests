@@ -1,0 +1,63 @@
+import test_tabs { css, open_tab }
+import ./fair { Fair }
+import ./player { play, wheel_on }
+import ./playing { play_badly }
+
+// This is enough to reach the third fair. The later ones are too slow to search hundreds of times.
+type Picks = List<u8> where it.size <= 16
+
+test "a whole year comes back as it was saved" {
+  var season = Season(1960)
+  for _ in Fair.all {
+    season.move_on()
+    play_badly(edit season)
+    expect Progress.of(season).replay() == season
+  }
+}
+
+test "any game comes back as it was saved" (year: u16, picks: Picks) {
+  set_time_limit(120s)
+  var season = Season(year)
+  for pick in picks {
+    if season.raffle.is_over() {
+      season.move_on()
+    } else {
+      season.draw(pick % season.raffle.tickets.size)
+    }
+  }
+
+  expect Progress.of(season).replay() == season
+}
+
+test "a damaged save is played back as far as it makes sense" {
+  stops: List<List<Int>> = each([[3, 99, 0]], [[3, -1]], [[3], [0, 0]])
+  expect Progress.of(Progress { stops }.replay()).stops == [[3]]
+}
+
+test "a reload keeps a draw that was still being counted" with test_tabs {
+  tab = open_tab("/")
+  tab.press("space")
+  tab.press("space")
+  tab.reload()
+  expect wheel_on(tab) == "LLPPPLLBBLLL" and tab.is_visible("Spin the wheel")
+  expect tab.texts(css(".board dd")) == ["4", "66", "66", "11.0"]
+  tab.press("r")
+  tab.reload()
+  expect wheel_on(tab) == "FLLPPPLLBBLLLF"
+}
+
+test "two tabs that are both spinning share one game" with test_tabs {
+  (first, second) = (open_tab("/"), open_tab("/"))
+  first.press("space")
+  play(second, [0])
+  expect wheel_on(first) == "LLPPPLLBBLLL" and first.is_visible("Spin the wheel")
+  play(first, [2])
+  expect second.texts(css(".draws li")) == ["Finches +4", "Pikes +9"]
+}
+
+test "the game goes on if it can't be saved" with test_tabs {
+  tab = open_tab("/")
+  tab.set_storage_full(true)
+  play(tab, [0, 2])
+  expect wheel_on(tab) == "LLLLBBLLL"
+}
