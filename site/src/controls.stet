@@ -3,6 +3,7 @@ import icons { Icon }
 import widgets/dialog
 import widgets/shortcuts { Command }
 import ./game
+import ./options
 import ./raffle { Rosette }
 
 type Control = press | pause | restart | help
@@ -45,6 +46,18 @@ pub view Toolbar() {
   >
     <Tool icon={icons.pause} label="Pause" on.click={use(:pause)}/>
     <Tool icon={icons.rotate_ccw} label="Restart" on.click={use(:restart)}/>
+    <Tool
+      icon={icons.snail}
+      label="Slow"
+      aria-pressed={options.is_gentle}
+      on.click={options.toggle_gentle()}
+    />
+    <Tool
+      icon={icons.star}
+      label="Tips"
+      aria-pressed={options.shows_tips}
+      on.click={options.toggle_tips()}
+    />
     <Tool icon={icons.circle_question_mark} label="Help" on.click={use(:help)}/>
   </div>
   if @is_help_open { <Help/> }
@@ -78,6 +91,10 @@ view Help() {
       "Par is the most that the wheel in front of you can score. Match it for a first prize. Second "
       "takes {Rosette.second.percent}% of par, and third {Rosette.third.percent}%. You have five "
       "fairs in which to get the Bishop's attention."
+    </p>
+    <p>
+      <b>"Slow"</b> " halves the wheel's speed. With " <b>"Tips"</b>
+      ", Granny sticks a star on the best run to draw next."
     </p>
     <shortcuts.Sheet commands={@commands}/>
     <button class="primary" on.click={close_help()}>"Mum's the word"</button>

@@ -1,6 +1,7 @@
 // The game in progress: the season, and the wheel that's turning.
 import storage
 import ./award { Award }
+import ./options
 import ./progress { Progress }
 import ./sectors { lay_out }
 import ./spin { Angle, middle_of, speed_after, ticket_under, turned }
@@ -17,7 +18,7 @@ pub var award: Award? = none
 
 pub live raffle = @season.raffle
 pub live is_news_out = @raffle.is_over() and @award is none
-pub live speed = speed_after(@raffle.draws.size, false)
+pub live speed = speed_after(@raffle.draws.size, options.is_gentle)
 
 pub live layout =
   @award?.layout() else lay_out(@raffle.tickets, List.filled(@raffle.tickets.size, 1.0))

@@ -13,6 +13,8 @@
 .pointer path { fill: var(--paper); stroke: var(--ink); stroke-width: 3.5; stroke-linejoin: round }
 .pointer circle { fill: var(--ink) }
 
+.tip { fill: white; stroke: var(--ink); stroke-width: 2.5; stroke-linejoin: round }
+
 .ticket { color: var(--ink) }
 .paper { fill: var(--family); stroke: var(--ink); stroke-width: 1.5; stroke-linejoin: round }
 .perforation { fill: none; stroke: var(--ink); stroke-width: 1.5; stroke-dasharray: 2 4; opacity: 0.55 }

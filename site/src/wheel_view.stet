@@ -2,6 +2,8 @@
 import ./crest { Crest }
 import ./family { Family }
 import ./game
+import ./options
+import ./par { best_stop }
 import ./sectors { Sector, arc_path, band_path, point }
 import ./spin { degrees, ticket_under }
 import ./wheel { points_for, run_at }
@@ -24,7 +26,10 @@ pub view Wheel() {
           transform="translate({point(253.5, F64(bulb * 360 / bulbs))})"
         />
       }
-      <Tickets layout={game.layout}/>
+      for index, sector in game.layout key index { <Ticket sector={sector}/> }
+      if options.shows_tips and game.award is none and not game.raffle.is_over() {
+        <Tip tickets={game.raffle.tickets}/>
+      }
     </g>
     <Hub/>
     <g class="pointer">
@@ -55,10 +60,6 @@ view Worth(family: Family, length: Int, is_won: Bool) {
   </g>
 }
 
-pub view Tickets(layout: [Sector]) {
-  for index, sector in layout key index { <Ticket sector={sector}/> }
-}
-
 // The tickets go anticlockwise, so that they reach the pointer in order as the wheel turns
 // clockwise.
 view Ticket(sector: Sector) {
@@ -74,5 +75,21 @@ view Ticket(sector: Sector) {
       <Crest family={sector.family} width="24" height="24"/>
     </svg>
     <text transform="translate(0 -182) rotate(90)">{sector.family.surname}</text>
+  </g>
+}
+
+// Granny's tip is a star on the rim, over a run that's best to draw next.
+view Tip(tickets: List<Family>) {
+  live run = run_at(tickets, best_stop(tickets))
+
+  ticket_width = 360.0 / F64(tickets.size)
+  width = F64(@run.length) * ticket_width
+
+  <g class="tip" transform="rotate({-(F64(@run.start) * ticket_width + width / 2.0)})">
+    <path d={band_path(outer_radius, 264.0, width)}/>
+    <path
+      transform="translate(0 -258)"
+      d="M 0 -26 L 7 -9 L 25 -8 L 11 4 L 15 21 L 0 12 L -15 21 L -11 4 L -25 -8 L -7 -9 Z"
+    />
   </g>
 }

@@ -1,0 +1,14 @@
+// The choices along the top of the page, which are remembered between visits.
+import json { Json }
+import storage
+
+data Options { is_gentle: Bool = false, shows_tips: Bool = false }
+Options is Json
+
+live saved = storage.slot("options", Options {})
+
+pub live is_gentle = @saved.value.is_gentle
+pub live shows_tips = @saved.value.shows_tips
+
+pub fn toggle_gentle() { @saved.change(it => it.is_gentle = not it.is_gentle) }
+pub fn toggle_tips() { @saved.change(it => it.shows_tips = not it.shows_tips) }

@@ -1,0 +1,34 @@
+import test_tabs { css, open_tab }
+import ./player { play, rotation }
+
+with test_tabs
+
+test "a slow wheel goes at half the speed, still quickens, and is remembered" {
+  tab = open_tab("/")
+  tab.click("Slow")
+  expect tab.texts(css(".board dd")).last() == "4.5" and tab.is_focused("Spin the wheel")
+  play(tab, [0])
+  tab.reload()
+  expect tab.texts(css(".board dd")).last() == "5.5"
+  expect tab.attribute("Slow", "aria-pressed") == "true"
+}
+
+test "Granny's tip marks a run that keeps par within reach" {
+  tab = open_tab("/")
+  expect tab.count(css(".tip")) == 0
+  tab.click("Tips")
+
+  // The two Finches are on either side of the seam.
+  expect rotation(tab, ".tip") == -360.0
+  play(tab, [0])
+
+  // The middle Pike is now the fourth of twelve tickets.
+  expect rotation(tab, ".tip") == -105.0
+}
+
+test "an option works even if it can't be saved" {
+  tab = open_tab("/")
+  tab.set_storage_full(true)
+  tab.click("Slow")
+  expect tab.texts(css(".board dd")).last() == "4.5"
+}
