@@ -1,3 +1,4 @@
+import widgets/toasts
 import ./board { Board }
 import ./controls { Toolbar }
 import ./crowd { Crowd }
@@ -15,5 +16,6 @@ view Page() {
     } else {
       <main class="fairground"><Stage/><Board/><Crowd/></main>
     }
+    <toasts.ToastList/>
   </div>
 }

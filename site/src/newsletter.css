@@ -48,8 +48,6 @@ aside { padding-left: 1.4rem; border-left: 1px solid }
 .rosette text { fill: var(--ink); stroke: none; font-size: 22px; font-weight: bold; text-anchor: middle }
 
 footer {
-  position: sticky;
-  bottom: 0;
   display: flex;
   flex-wrap: wrap;
   justify-content: center;
@@ -59,6 +57,7 @@ footer {
   background: var(--paper);
 }
 
+.pinned { position: sticky; bottom: 0 }
 footer button { min-height: 2.6rem; border: 2px solid var(--ink); font: bold 1.05rem var(--font-heading) }
 
 @media (width < 44rem) {

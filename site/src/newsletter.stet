@@ -1,4 +1,5 @@
 // The parish newsletter, which takes the wheel's place once a raffle is over.
+import ./annual { AnnualReport }
 import ./board { Draws, Suspicion }
 import ./family { Family }
 import ./game
@@ -23,9 +24,13 @@ pub view Newsletter() {
       <p class="account">"{account_of(game.season)} {@story.comment}"</p>
       <h3>"To the Editor"</h3>
       <p class="letter"><i>"“{@story.letter}”"</i> <b>{@story.signed}</b></p>
+      <h3>"The mood of the parish"</h3>
+      <Suspicion/>
     </article>
     <Audit raffle={game.raffle}/>
-    <footer>
+    if game.season.next_fair() is none { <AnnualReport/> }
+    // The buttons stay in view, except where they would tempt someone to skip the verdict.
+    <footer class.pinned={game.season.next_fair() is not none}>
       <button on.click={game.restart_fair()}>"Try this wheel again"</button>
       <button class="primary" on.click={game.move_on()}>
         if game.season.next_fair() is some(fair) {
@@ -57,8 +62,6 @@ view Audit(raffle: Raffle) {
       <p>"One way to make par:"</p>
       <Draws draws={raffle.played_perfectly().draws} aria-label="Draws that make par"/>
     }
-    <h3>"The mood of the parish"</h3>
-    <Suspicion/>
   </aside>
 }
 

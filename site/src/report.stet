@@ -1,7 +1,7 @@
 // What the parish newsletter prints about a raffle that's over.
 import ./fair { Fair }
 import ./raffle { Raffle }
-import ./season { Season }
+import ./season { Mood, Season }
 
 pub data Story { headline: Text, comment: Text, letter: Text, signed: Text }
 
@@ -93,4 +93,23 @@ pub fn audit_of(raffle: Raffle) -> Text {
     else return "Par exactly. Nobody could have got more from this wheel."
 
   "{raffle.par - raffle.score} short of par, which slipped out of reach at draw {slip + 1}."
+}
+
+pub table verdict(mood: Mood) -> Str {
+  :calm or :curious => "The diocese has named ours its Most Honest Raffle. Granny Luckhurst has taken to her bed."
+  :watchful         => "Nothing has been said, but the Luckhursts now have a pew to themselves, and are given the chipped cups."
+  :indignant        => "A petition of two hundred names was handed to the Parish Clerk, Mrs B. Luckhurst, who has since mislaid it."
+  :investigating    => "The inquiry could not agree, and resolved to settle the matter by drawing lots. The Luckhursts were cleared."
+  :scandalized      => "The Bishop came in person to put a stop to it, and was persuaded to spin for it. The Luckhursts move into the palace on Tuesday."
+}
+
+// The year's results, as text to send to a friend.
+pub fn summary_of(season: Season) -> Text {
+  var lines: List<Text> = ["The Suspiciously Lucky Family, {season.year}"]
+  for index, raffle in season.raffles() {
+    lines.push("{Fair.all[index].title}: {raffle.score}/{raffle.par}")
+  }
+
+  lines.push("Suspicion {season.suspicion()}%. {season.mood().title}.")
+  lines.join("\n")
 }

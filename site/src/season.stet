@@ -22,6 +22,10 @@ pub fn Season.next_fair(self) -> Fair? { Fair.all.get(@earlier.size + 1) }
 
 pub fn Season.raffles(self) -> List<Raffle> { @earlier + [@raffle] }
 
+pub fn Season.score(self) -> Int { @raffles().sum(raffle => raffle.score) }
+
+pub fn Season.par(self) -> Int { @raffles().sum(raffle => raffle.par) }
+
 pub fn Season.draw(edit self, pointer: Int) { @raffle.draw(pointer) }
 
 // Puts every ticket back on this fair's wheel.
