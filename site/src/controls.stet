@@ -19,6 +19,7 @@ live commands = [
 ]
 
 pub fn hear_key(event: KeyEvent) {
+  if game.is_news_out and event.key == " " { return }
   control = @listener.press(event, @commands) else return
 
   // Holding Space mustn't draw run after run.

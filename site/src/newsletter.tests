@@ -34,3 +34,10 @@ test "a slip is pointed out, beside a way to make par, and the wheel can be trie
   tab.click("Try this wheel again")
   expect wheel_on(tab) == "FLLPPPLLBBLLLF" and tab.is_visible("Suspicion 0%")
 }
+
+test "Space works the newsletter's buttons" {
+  tab = open_tab("/")
+  tab.store(:local, "progress", `{"year":1953,"stops":[[0,2,4,4]]}`)
+  tab.press_in("On to the May Fair", "space")
+  expect tab.is_visible("1953 · fair 2 of 5") and tab.is_visible("Spin the wheel")
+}
