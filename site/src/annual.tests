@@ -1,6 +1,6 @@
 import json
-import test_tabs { BrowserTab, css, open_tab, wait }
-import ./player { wheel_on }
+import test_tabs { BrowserTab, css, wait }
+import ./player { open_game, wheel_on }
 import ./playing { play_badly, play_to_par }
 import ./progress { Progress }
 
@@ -15,7 +15,7 @@ fn open_at_year_end() -> BrowserTab {
     play_to_par(edit season)
   }
 
-  tab = open_tab("/")
+  tab = open_game()
   tab.store(:local, "progress", json.encode(Progress.of(season)))
   tab
 }

@@ -1,11 +1,11 @@
-import test_tabs { css, open_tab }
-import ./player { play }
+import test_tabs { css }
+import ./player { open_game, play }
 
 with test_tabs
 
 // The first wheel is FLLPPPLLBBLLLF, so par is 4 + 9 + 4 + 49.
 test "the board starts with par and the instructions" {
-  tab = open_tab("/")
+  tab = open_game()
   expect tab.texts(css(".board header > *")) == ["Easter Tombola", "1953 · fair 1 of 5"]
   expect tab.texts(css(".board dt")) == ["Score", "Par", "Still possible", "Turns a minute"]
   expect tab.texts(css(".board dd")) == ["0", "66", "66", "9.0"]
@@ -14,7 +14,7 @@ test "the board starts with par and the instructions" {
 }
 
 test "the board lists each draw, and what a slip cost" {
-  tab = open_tab("/")
+  tab = open_game()
   play(tab, [3, 3])
 
   // Runs of 4 and 3 make 25, where all 7 would have made 49.

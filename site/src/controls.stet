@@ -59,6 +59,12 @@ pub view Toolbar() {
       aria-pressed={options.shows_tips}
       on.click={options.toggle_tips()}
     />
+    <Tool
+      icon={icons.volume_2}
+      label="Sound"
+      aria-pressed={options.has_sound}
+      on.click={options.toggle_sound()}
+    />
     <Tool icon={icons.circle_question_mark} label="Help" on.click={use(:help)}/>
   </div>
   if @is_help_open { <Help/> }

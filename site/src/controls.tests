@@ -1,5 +1,5 @@
-import test_tabs { css, open_tab, role, wait }
-import ./player { play, rotation, wheel_on }
+import test_tabs { css, role, wait }
+import ./player { open_game, play, rotation, wheel_on }
 
 with test_tabs
 
@@ -7,7 +7,7 @@ const full_wheel = "FLLPPPLLBBLLLF"
 
 test "holding a key down spins the wheel, and draws nothing" {
   key = each("space", "enter")
-  tab = open_tab("/")
+  tab = open_game()
   tab.focus("Spin the wheel")
   tab.key_down(key)
   for _ in 0..3 { tab.key_repeat(key) }
@@ -16,7 +16,7 @@ test "holding a key down spins the wheel, and draws nothing" {
 }
 
 test "a pause holds the wheel, and carrying on draws nothing" {
-  tab = open_tab("/")
+  tab = open_game()
   tab.press("space")
   wait(500ms)
   match each(0..3) {
@@ -36,21 +36,21 @@ test "a pause holds the wheel, and carrying on draws nothing" {
 }
 
 test "Space on another button works that button, and not the wheel" {
-  tab = open_tab("/")
+  tab = open_game()
   tab.press("space")
   tab.press_in("Pause", "space")
   expect tab.is_visible("Spin the wheel") and wheel_on(tab) == full_wheel
 }
 
 test "Restart puts the tickets back on a still wheel" {
-  tab = open_tab("/")
+  tab = open_game()
   play(tab, [1])
   tab.click("Restart")
   expect tab.is_visible("Spin the wheel") and wheel_on(tab) == full_wheel
 }
 
 test "the help pauses the game, and Space carries on once it's closed" {
-  tab = open_tab("/")
+  tab = open_game()
   tab.press("space")
   tab.click("Help")
   expect tab.has_text(role(:dialog), "length squared")

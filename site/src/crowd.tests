@@ -1,17 +1,17 @@
-import test_tabs { css, open_tab }
-import ./player { play }
+import test_tabs { css }
+import ./player { open_game, play }
 
 with test_tabs
 
 test "the crowd shows how many tickets each family has left" {
-  tab = open_tab("/")
+  tab = open_game()
   play(tab, [0])
   expect tab.texts(css(".crowd li"))
     == ["Luckhursts 7 left", "Bramleys 2 left", "Pikes 3 left", "Finches 0 left", "Tolleys 0 left"]
 }
 
 test "the winner speaks, and Granny objects to winning too soon" {
-  tab = open_tab("/")
+  tab = open_game()
   expect tab.has_text(css(".bubble"), "Ours are the gold ones")
   play(tab, [3])
   expect tab.has_text(css(".bubble"), "3 prizes for the Pikes.")

@@ -4,6 +4,7 @@ import ./award { Award }
 import ./options
 import ./progress { Progress }
 import ./sectors { lay_out }
+import ./sound
 import ./spin { Angle, middle_of, speed_after, ticket_under, turned }
 
 // After a stall, the wheel carries on from about where it was last seen.
@@ -23,6 +24,8 @@ pub live speed = speed_after(@raffle.draws.size, options.is_gentle)
 pub live layout =
   @award?.layout() else lay_out(@raffle.tickets, List.filled(@raffle.tickets.size, 1.0))
 
+pub fn pointer() -> Int { ticket_under(@angle, @raffle.tickets.size) }
+
 // The one control. It starts a still wheel, and stops a turning one just where it was last drawn.
 pub fn press() {
   if @award is not none or @raffle.is_over() { return }
@@ -31,8 +34,9 @@ pub fn press() {
 }
 
 fn draw() {
+  sound.chime(1)
   @award = Award(@raffle.tickets, @angle)
-  @season.draw(ticket_under(@angle, @raffle.tickets.size))
+  @season.draw(pointer())
   save()
 }
 
@@ -83,10 +87,14 @@ task animate {
 
 fn advance(milliseconds: F64) {
   if edit @award is some(award) {
+    counted = award.counted()
     award.advance(milliseconds)
+    if award.counted() > counted { sound.chime(award.counted()) }
     @angle = award.angle()
     if award.is_done() { @award = none }
   } else {
+    last_ticket = pointer()
     @angle = turned(@angle, @speed, milliseconds)
+    if pointer() != last_ticket { sound.clack() }
   }
 }

@@ -1,10 +1,10 @@
-import test_tabs { css, open_tab }
-import ./player { play, wheel_on }
+import test_tabs { css, wait }
+import ./player { open_game, play, wheel_on }
 
 with test_tabs
 
 test "a clean sweep makes the news, and leads on to the next fair" {
-  tab = open_tab("/")
+  tab = open_game()
   play(tab, [0, 2, 4, 4])
   expect tab.texts(css("h2")) == ["Local Family Has Lovely Afternoon"]
   expect tab.has_text(css(".account"), "14 prizes in 4 draws. The Luckhursts took 7 at one go")
@@ -14,6 +14,7 @@ test "a clean sweep makes the news, and leads on to the next fair" {
   expect tab.is_visible("Suspicion 5%") and tab.is_visible("Eyebrows are raised")
 
   tab.press("space")
+  wait(1s)
   tab.click("On to the May Fair")
   expect wheel_on(tab) == "TLLLBFFLLPTPLLLLTT" and tab.is_focused("Spin the wheel")
 
@@ -22,7 +23,7 @@ test "a clean sweep makes the news, and leads on to the next fair" {
 }
 
 test "a slip is pointed out, beside a way to make par, and the wheel can be tried again" {
-  tab = open_tab("/")
+  tab = open_game()
   play(tab, [3, 3, 0, 0, 0])
   expect tab.texts(css("h2")) == ["Raffle Passes Without Incident"]
   expect tab.texts(css(".result p")) == ["42 against a par of 66"]
@@ -31,12 +32,13 @@ test "a slip is pointed out, beside a way to make par, and the wheel can be trie
   expect tab.texts(css("[aria-label='Draws that make par'] li"))
     == ["Finches +4", "Pikes +9", "Bramleys +4", "Luckhursts +49"]
 
+  wait(1s)  // The newsletter spins in, and its buttons are moving until it lands.
   tab.click("Try this wheel again")
   expect wheel_on(tab) == "FLLPPPLLBBLLLF" and tab.is_visible("Suspicion 0%")
 }
 
 test "Space works the newsletter's buttons" {
-  tab = open_tab("/")
+  tab = open_game()
   tab.store(:local, "progress", `{"year":1953,"stops":[[0,2,4,4]]}`)
   tab.press_in("On to the May Fair", "space")
   expect tab.is_visible("1953 · fair 2 of 5") and tab.is_visible("Spin the wheel")

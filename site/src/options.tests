@@ -1,10 +1,10 @@
 import test_tabs { css, open_tab }
-import ./player { play, rotation }
+import ./player { open_game, play, rotation }
 
 with test_tabs
 
 test "a slow wheel goes at half the speed, still quickens, and is remembered" {
-  tab = open_tab("/")
+  tab = open_game()
   tab.click("Slow")
   expect tab.texts(css(".board dd")).last() == "4.5" and tab.is_focused("Spin the wheel")
   play(tab, [0])
@@ -14,7 +14,7 @@ test "a slow wheel goes at half the speed, still quickens, and is remembered" {
 }
 
 test "Granny's tip marks a run that keeps par within reach" {
-  tab = open_tab("/")
+  tab = open_game()
   expect tab.count(css(".tip")) == 0
   tab.click("Tips")
 
@@ -27,8 +27,19 @@ test "Granny's tip marks a run that keeps par within reach" {
 }
 
 test "an option works even if it can't be saved" {
-  tab = open_tab("/")
+  tab = open_game()
   tab.set_storage_full(true)
   tab.click("Slow")
   expect tab.texts(css(".board dd")).last() == "4.5"
+}
+
+test "sound is on until it's turned off" {
+  set_time_limit(120s)
+  tab = open_tab("/")
+  play(tab, [1])
+  expect tab.browser_messages().is_empty()
+  expect tab.attribute("Sound", "aria-pressed") == "true"
+  tab.click("Sound")
+  tab.reload()
+  expect tab.attribute("Sound", "aria-pressed") == "false"
 }

@@ -1,5 +1,14 @@
 // Plays the page as a person would, by looking at the drawing and pressing at the right moment.
-import test_tabs { BrowserTab, becomes_true, css, wait }
+import test_tabs { BrowserTab, becomes_true, css, open_tab }
+
+// Sound needs a real browser, and every frame takes time to run, so tests have no sound and few
+// frames.
+pub fn open_game() -> BrowserTab {
+  tab = open_tab("/")
+  tab.store(:local, "options", `{"has_sound":false}`)
+  tab.set_frame_rate(20)
+  tab
+}
 
 // The initials on the wheel's tickets, from the seam.
 pub fn wheel_on(tab: BrowserTab) -> Text {

@@ -1,6 +1,6 @@
-import test_tabs { css, open_tab }
+import test_tabs { css }
 import ./fair { Fair }
-import ./player { play, wheel_on }
+import ./player { open_game, play, wheel_on }
 import ./playing { play_badly }
 
 // This is enough to reach the third fair. The later ones are too slow to search hundreds of times.
@@ -35,7 +35,7 @@ test "a damaged save is played back as far as it makes sense" {
 }
 
 test "a reload keeps a draw that was still being counted" with test_tabs {
-  tab = open_tab("/")
+  tab = open_game()
   tab.press("space")
   tab.press("space")
   tab.reload()
@@ -47,7 +47,7 @@ test "a reload keeps a draw that was still being counted" with test_tabs {
 }
 
 test "two tabs that are both spinning share one game" with test_tabs {
-  (first, second) = (open_tab("/"), open_tab("/"))
+  (first, second) = (open_game(), open_game())
   first.press("space")
   play(second, [0])
   expect wheel_on(first) == "LLPPPLLBBLLL" and first.is_visible("Spin the wheel")
@@ -56,7 +56,7 @@ test "two tabs that are both spinning share one game" with test_tabs {
 }
 
 test "the game goes on if it can't be saved" with test_tabs {
-  tab = open_tab("/")
+  tab = open_game()
   tab.set_storage_full(true)
   play(tab, [0, 2])
   expect wheel_on(tab) == "LLLLBBLLL"

@@ -1,10 +1,10 @@
-import test_tabs { css, open_tab, wait }
-import ./player { play, rotation, wait_for_award, wait_for_ticket, wheel_on }
+import test_tabs { css, wait }
+import ./player { open_game, play, rotation, wait_for_award, wait_for_ticket, wheel_on }
 
 with test_tabs
 
 test "the wheel waits to be spun, and the first press draws nothing" {
-  tab = open_tab("/")
+  tab = open_game()
   start = rotation(tab, ".face")
   wait(2s)
   expect rotation(tab, ".face") == start
@@ -16,7 +16,7 @@ test "the wheel waits to be spun, and the first press draws nothing" {
 test "a press takes the run that's drawn under the pointer" {
   (ticket, left) =
     each((4, "FLLLLBBLLLF"), (7, "FLLPPPBBLLLF"), (0, "LLPPPLLBBLLL"), (13, "LLPPPLLBBLLL"))
-  tab = open_tab("/")
+  tab = open_game()
   play(tab, [ticket])
   expect wheel_on(tab) == left
 }
@@ -24,7 +24,7 @@ test "a press takes the run that's drawn under the pointer" {
 test "a click on the button or the wheel is one press" {
   set_time_limit(120s)
   target = css(each("#lever", ".wheel"))
-  tab = open_tab("/")
+  tab = open_game()
   tab.click(target)
   wait_for_ticket(tab, 1)
   tab.click(target)
@@ -33,7 +33,7 @@ test "a click on the button or the wheel is one press" {
 }
 
 test "the wheel quickens with each draw" {
-  tab = open_tab("/")
+  tab = open_game()
   tab.press("space")
   for degrees_a_second in [54.0, 66.0, 78.0] {
     wait(100ms)
@@ -48,7 +48,7 @@ test "the wheel quickens with each draw" {
 }
 
 test "the hub says what the run under the pointer is worth, and then counts it" {
-  tab = open_tab("/")
+  tab = open_game()
   expect tab.texts(css(".worth text")) == ["Finches", "4", "2 × 2"]
   tab.press("space")
   wait_for_ticket(tab, 3)
@@ -60,7 +60,7 @@ test "the hub says what the run under the pointer is worth, and then counts it" 
 }
 
 test "presses while the prizes are counted draw nothing more" {
-  tab = open_tab("/")
+  tab = open_game()
   for _ in 0..5 {
     tab.press("space")
     wait(100ms)
@@ -72,7 +72,7 @@ test "presses while the prizes are counted draw nothing more" {
 
 test "during the count, a pause keeps the draw and a restart forgets it" {
   (key, left) = each(("p", "LLPPPLLBBLLL"), ("r", "FLLPPPLLBBLLLF"))
-  tab = open_tab("/")
+  tab = open_game()
   tab.press("space")
   tab.press("space")
   wait(200ms)

@@ -5,7 +5,7 @@ import ./game
 import ./options
 import ./par { best_stop }
 import ./sectors { Sector, arc_path, band_path, point }
-import ./spin { degrees, ticket_under }
+import ./spin { degrees }
 import ./wheel { points_for, run_at }
 
 const inner_radius = 86.0
@@ -46,7 +46,7 @@ view Hub() {
     <Worth family={award.family()} length={award.counted()} is_won={true}/>
   } else if not game.raffle.is_over() {
     tickets = game.raffle.tickets
-    pointer = ticket_under(game.angle, tickets.size)
+    pointer = game.pointer()
     <Worth family={tickets[pointer]} length={run_at(tickets, pointer).length} is_won={false}/>
   }
 }
