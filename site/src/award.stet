@@ -28,9 +28,12 @@ pub fn Award.counted(self) -> Int {
   (1.0 + @elapsed / time_per_ticket).to_int_clamped(1, @run.length)
 }
 
-pub fn Award.is_done(self) -> Bool {
-  @elapsed >= @counting_time() + if @empties_wheel() { finale_time } else { closing_time }
+// This reaches 1 as the award ends.
+pub fn Award.progress(self) -> F64 {
+  @elapsed / (@counting_time() + if @empties_wheel() { finale_time } else { closing_time })
 }
+
+pub fn Award.is_done(self) -> Bool { @progress() >= 1.0 }
 
 fn Award.empties_wheel(self) -> Bool { @run.length == @tickets.size }
 

@@ -45,7 +45,12 @@ pub view Toolbar() {
     on.keydown={if event.key == " " { event.stop_propagation() }}
     on.click={if event.click_count > 0 { Window.focus("lever") }}
   >
-    <Tool icon={icons.pause} label="Pause" on.click={use(:pause)}/>
+    <Tool
+      icon={icons.pause}
+      label="Pause"
+      aria-disabled={not game.is_running}
+      on.click={use(:pause)}
+    />
     <Tool icon={icons.rotate_ccw} label="Restart" on.click={use(:restart)}/>
     <Tool
       icon={icons.snail}

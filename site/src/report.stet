@@ -16,6 +16,11 @@ pub fn is_remarkable(raffle: Raffle) -> Bool {
   raffle.streak() * 3 >= raffle.dealt.count(it => it == :luckhurst) * 2
 }
 
+pub fn has_just_made_news(raffle: Raffle) -> Bool {
+  draw = raffle.draws.last() else return false
+  is_remarkable(raffle) and draw.family == :luckhurst and draw.length == raffle.streak()
+}
+
 const streak_stories: List<Story> = [
   Story {
     headline: "Local Family Has Lovely Afternoon",

@@ -25,3 +25,8 @@
 #lever.stop { background: var(--red); color: white }
 #lever[aria-disabled="true"] { background: var(--paper); color: var(--ink); opacity: 1 }
 #lever:active { translate: 0 4px; box-shadow: 0 1px 0 var(--ink) }
+
+[aria-disabled="true"] kbd { display: none }
+kbd { border: 1px solid; background: none; color: inherit; font-size: 0.75rem }
+
+@media (hover: none) or (width < 40rem) { kbd { display: none } }

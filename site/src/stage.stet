@@ -27,6 +27,7 @@ pub view Stage() {
       } else {
         "Spin the wheel"
       }
+      <kbd aria-hidden="true">"Space"</kbd>
     </button>
   </section>
 }

@@ -1,9 +1,9 @@
 .wheel { display: block; width: 100%; overflow: visible }
 .stand { fill: #a8703f; stroke: var(--ink); stroke-width: 3; stroke-linejoin: round }
 .rim { fill: var(--red); stroke: var(--ink); stroke-width: 3 }
-.backing { fill: var(--ink); stroke: var(--paper); stroke-width: 3 }
+.backing { fill: var(--paper); stroke: var(--ink); stroke-width: 2 }
 .bulb { fill: #fff3c4; stroke: #7d1f1a; stroke-width: 1.5 }
-.hub { fill: var(--paper) }
+.hub { fill: var(--paper); stroke: var(--ink); stroke-width: 2 }
 
 .worth circle { fill: none; stroke: var(--family); stroke-width: 5 }
 .worth.won circle { fill: var(--family) }
@@ -12,8 +12,12 @@
 
 .pointer path { fill: var(--paper); stroke: var(--ink); stroke-width: 3.5; stroke-linejoin: round }
 .pointer circle { fill: var(--ink) }
+.pointer.struck { animation: strike 0.3s ease-out }
 
-.tip { fill: white; stroke: var(--ink); stroke-width: 2.5; stroke-linejoin: round }
+@keyframes strike { from { translate: 0 14px } }
+
+.tip { fill: var(--ink); stroke: var(--ink); stroke-width: 2.5; stroke-linejoin: round }
+.tip path + path { fill: white }
 
 .ticket { color: var(--ink) }
 .paper { fill: var(--family); stroke: var(--ink); stroke-width: 1.5; stroke-linejoin: round }

@@ -1,9 +1,11 @@
 // The raffle wheel, drawn round the origin with its pointer at the top.
+import ./confetti { Confetti }
 import ./crest { Crest }
 import ./family { Family }
 import ./game
 import ./options
 import ./par { best_stop }
+import ./report { has_just_made_news }
 import ./sectors { Sector, arc_path, band_path, point }
 import ./spin { degrees }
 import ./wheel { points_for, run_at }
@@ -31,8 +33,11 @@ pub view Wheel() {
         <Tip tickets={game.raffle.tickets}/>
       }
     </g>
+    if game.award is some(award) and has_just_made_news(game.raffle) {
+      <Confetti streak={game.raffle.streak()} progress={award.progress()}/>
+    }
     <Hub/>
-    <g class="pointer">
+    <g class="pointer" class.struck={game.award is not none}>
       <path d="M 0 -222 L -17 -270 A 18 18 0 1 1 17 -270 Z"/>
       <circle cy="-276" r="6"/>
     </g>
