@@ -42,7 +42,7 @@ pub view AnnualReport() {
     data_table.column("streak", "Streak", sortable: false, numeric: true),
     data_table.column("score", "Score", sortable: false, numeric: true),
     data_table.column("par", "Par", sortable: false, numeric: true),
-    data_table.column("rosette", "Rosette", sortable: false),
+    data_table.column("rosette", "Rosette", sortable: false, numeric: true),
   ]
   live results = data_table.table(lines_of(game.season), line => line.fair, @columns)
 

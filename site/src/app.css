@@ -23,3 +23,5 @@ h1 em { color: var(--red) }
 @media (width < 52rem) and (orientation: portrait) {
   .fairground { grid-template: "stage" auto "board" auto "crowd" 1fr / minmax(0, 1fr); row-gap: 1.1rem }
 }
+
+@media (height < 30rem) { h1 { font-size: 1.3rem } }

@@ -7,6 +7,14 @@ import ./newsletter { Newsletter }
 import ./scenery { Scenery }
 import ./stage { Stage }
 
+// The newsletter and the wheel replace each other, and each has to start at its top.
+task scroll_to_top {
+  restart on game.is_news_out
+
+  await next_draw()
+  Window.scroll("html", 0, 0)
+}
+
 view Page() {
   <div class="page light" on.keydown={controls.hear_key(event)}>
     <Scenery fair={game.season.fair()}/>

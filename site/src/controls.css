@@ -18,3 +18,5 @@
   .toolbar { width: 100%; gap: 0.25rem }
   .tool { flex: 1; flex-direction: column; gap: 0.1rem; padding: 0.3rem 0; font-size: 0.72rem }
 }
+
+@media (height < 30rem) { .tool { gap: 0.2rem; padding-inline: 0.35rem; font-size: 0.75rem } }

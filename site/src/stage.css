@@ -20,6 +20,7 @@
   color: var(--ink);
   font: bold 1.6rem var(--font-heading);
   touch-action: manipulation;
+  transition: none;
 }
 
 #lever.stop { background: var(--red); color: white }
@@ -30,3 +31,6 @@
 kbd { border: 1px solid; background: none; color: inherit; font-size: 0.75rem }
 
 @media (hover: none) or (width < 40rem) { kbd { display: none } }
+
+@media (height < 38rem) { .stage { align-content: start } }
+@media (height < 30rem) { #lever { height: 2.6rem; font-size: 1.2rem } }
