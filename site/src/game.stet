@@ -13,7 +13,7 @@ const longest_frame = 100.0
 live saved = storage.slot("progress", Progress {}, on.outside_change: follow_other_tab())
 
 pub var season = @saved.value.replay()
-pub var angle: Angle = middle_of(0, @season.raffle.tickets.size)
+pub var angle: Angle = middle_of(0, @season.raffle.dealt.size)
 pub var is_running = false
 pub var award: Award? = none
 

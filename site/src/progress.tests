@@ -46,6 +46,13 @@ test "a reload keeps a draw that was still being counted" with test_tabs {
   expect wheel_on(tab) == "FLLPPPLLBBLLLF"
 }
 
+test "a reload on the newsletter, when the wheel is empty, brings it back" with test_tabs {
+  tab = open_game()
+  play(tab, [0, 2, 4, 4])
+  tab.reload()
+  expect tab.texts(css(".result p")) == ["66 against a par of 66"]
+}
+
 test "two tabs that are both spinning share one game" with test_tabs {
   (first, second) = (open_game(), open_game())
   first.press("space")
