@@ -21,4 +21,5 @@ test "the board lists each draw, and what a slip cost" {
   expect tab.texts(css(".draws li")) == ["Pikes +9", "Luckhursts +16 cost 24"]
   expect tab.texts(css(".board dd")) == ["25", "66", "42", "13.0"]
   expect tab.is_visible("Suspicion 1%")
+  expect (tab.attribute(css(".track div"), "style") else "").contains("width: 1%")
 }

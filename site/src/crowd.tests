@@ -18,3 +18,9 @@ test "the winner speaks, and Granny objects to winning too soon" {
   play(tab, [3])
   expect tab.has_text(css(".bubble"), "Not us, dear.")
 }
+
+test "Colonel Pike counts the Luckhursts' streak" {
+  tab = open_game()
+  play(tab, [0, 2, 0])
+  expect tab.texts(css(".bubble p")) == ["7 in a row? Jolly good luck. Jolly… good… luck."]
+}

@@ -1,4 +1,5 @@
 import test_tabs { css, wait }
+import ./family { Family }
 import ./player { open_game, play, rotation, wait_for_award, wait_for_ticket, wheel_on }
 
 with test_tabs
@@ -11,6 +12,23 @@ test "the wheel waits to be spun, and the first press draws nothing" {
   tab.press("space")
   wait(1s)
   expect rotation(tab, ".face") > start and wheel_on(tab) == "FLLPPPLLBBLLLF"
+}
+
+test "each ticket has its family's color, and an equal share of the wheel" {
+  tab = open_game()
+  play(tab, [0])
+  for family in Family.all {
+    tickets = wheel_on(tab).bytes.count(initial => initial == family.surname[0])
+    expect tab.texts(css(".ticket.family-{family.name} text"))
+      == List.filled(tickets, "{family.surname}")
+  }
+
+  // Each of twelve tickets reaches 15 degrees to either side, where the sine is 0.2588.
+  outline = "M -61.08 -227.96 A 236 236 0 0 1 0.00 -236.00 A 236 236 0 0 1 61.08 -227.96 "
+    + "L 22.26 -83.07 A 86 86 0 0 0 0.00 -86.00 A 86 86 0 0 0 -22.26 -83.07 Z"
+  for ticket in 1..=12 {
+    expect tab.attribute(css(".ticket:nth-of-type({ticket}) .paper"), "d") == outline
+  }
 }
 
 test "a press takes the run that's drawn under the pointer" {
