@@ -42,6 +42,7 @@ fn Search.par(edit self, tickets: List<Family>) -> Int {
   if @pars.get(tickets) is some(par) { return par }
   var best = 0
   for pointer in 0..tickets.size {
+    // Skipping the rest of a run loses nothing, so this is the best of every stop so far.
     invariant best == best_among(tickets, pointer)
 
     if pointer > 0 and tickets[pointer] == tickets[pointer - 1] {
