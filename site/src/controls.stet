@@ -42,6 +42,7 @@ pub view Toolbar() {
   // Space works the button that has the focus, so a mouse click hands the focus back to the wheel.
   <div
     class="toolbar"
+    role="presentation"
     on.keydown={if event.key == " " { event.stop_propagation() }}
     on.click={if event.click_count > 0 { Window.focus("lever") }}
   >
