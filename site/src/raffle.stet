@@ -1,12 +1,31 @@
 // One raffle, from the full wheel to the last draw.
 import ./family { Family }
-import ./par { best_score, best_stop, no_stop_beats_best, par_of }
+import ./par { best_from, best_score, best_stop, no_stop_beats_best, par_of }
 import ./wheel { after_draw, left_by_draw, points_for }
 
 // `cost` is how far this draw lowered the best total that could still be reached.
 pub data Draw { pointer: Int, family: Family, length: Int, cost: Int }
 
 pub fn Draw.points(self) -> Int { points_for(@length) }
+
+// The wheel that's left once the pointer has stopped on each of these tickets in turn.
+pub spec fn left_by_stops(dealt: [Family], stops: [Int]) -> [Family] {
+  decreases stops.size
+
+  last = stops.last() else return dealt
+  tickets = left_by_stops(dealt, stops[..stops.size - 1])
+  if 0 <= last < tickets.size { left_by_draw(tickets, last) } else { tickets }
+}
+
+pub spec fn stops_of(draws: [Draw]) -> [Int] { draws.map(draw => draw.pointer) }
+
+// Whether a draw says just what happens when this wheel stops at its pointer.
+pub spec fn is_true_record(draw: Draw, tickets: [Family]) -> Bool {
+  0 <= draw.pointer < tickets.size
+    and draw.family == tickets[draw.pointer]
+    and draw.length == tickets.size - left_by_draw(tickets, draw.pointer).size
+    and draw.cost == best_score(tickets) - best_from(tickets, draw.pointer)
+}
 
 pub type Raffle {
   pub readonly dealt: List<Family>,
@@ -23,6 +42,11 @@ pub type Raffle {
   claim @score <= @still_possible <= @par
   // There's one prize for each ticket that has left the wheel.
   claim @draws.sum(draw => draw.length) + @tickets.size == @dealt.size
+  // The wheel, and all that's recorded of each draw, follow from the deal and the pointer's stops.
+  claim @tickets == left_by_stops(@dealt, stops_of(@draws))
+  claim every index, draw in @draws {
+    is_true_record(draw, left_by_stops(@dealt, stops_of(@draws)[..index]))
+  }
 
 pub fn Raffle.new(take tickets: List<Family>) -> Raffle {
   claim result.dealt == tickets and result.tickets == tickets and result.draws.is_empty()
@@ -38,6 +62,7 @@ pub fn Raffle.draw(edit self, pointer: Int) {
   claim @score == old @score + won * won
   claim @draws.size == old @draws.size + 1 and @draws[..old @draws.size] == old @draws
   claim @draws.last() is some(last) and last.family == old @tickets[pointer] and last.length == won
+  claim stops_of(@draws) == stops_of(old @draws) + [pointer]
 
   proof no_stop_beats_best(@tickets, pointer, @tickets.size)
   family = @tickets[pointer]
@@ -48,6 +73,12 @@ pub fn Raffle.draw(edit self, pointer: Int) {
   @draws.push(Draw { pointer, family, length, cost: @still_possible - still_possible })
   @still_possible = still_possible
   @tickets = left
+}
+
+// This is why a saved game needs only the stops.
+pub proof fn stops_decide_the_raffle(one: Raffle, other: Raffle) {
+  require one.dealt == other.dealt and stops_of(one.draws) == stops_of(other.draws)
+  claim one == other
 }
 
 pub fn Raffle.is_over(self) -> Bool { @tickets.is_empty() }
