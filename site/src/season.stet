@@ -1,7 +1,7 @@
 // A year of fairs, and the suspicion that builds up over it.
 import ./fair { Fair }
-import ./raffle { Raffle }
-import ./wheel { points_for }
+import ./raffle { Raffle, stops_of }
+import ./wheel { left_by_draw, points_for }
 
 pub const first_year = 1953
 
@@ -13,8 +13,15 @@ pub type Season {
   claim @earlier.size < Fair.all.size
   // No fair is left behind with tickets on its wheel.
   claim every raffle in @earlier { raffle.is_over() }
+  // Each fair is played on the wheel that it's dealt in this year.
+  claim every fair, raffle in @earlier { raffle.dealt == Fair.all[fair].deal(@year) }
+  claim @raffle.dealt == Fair.all[@earlier.size].deal(@year)
 
-pub fn Season.new(year: Int) -> Season { Season { year, raffle: Raffle(Fair.easter.deal(year)) } }
+pub fn Season.new(year: Int) -> Season {
+  claim result.year == year and result.earlier.is_empty() and result.raffle.draws.is_empty()
+
+  Season { year, raffle: Raffle(Fair.easter.deal(year)) }
+}
 
 pub fn Season.fair(self) -> Fair { Fair.all[@earlier.size] }
 
@@ -26,18 +33,44 @@ pub fn Season.score(self) -> Int { @raffles().sum(raffle => raffle.score) }
 
 pub fn Season.par(self) -> Int { @raffles().sum(raffle => raffle.par) }
 
-pub fn Season.draw(edit self, pointer: Int) { @raffle.draw(pointer) }
+// Whether one draw, with the pointer on this ticket, is all that has happened between two seasons.
+pub spec fn is_one_draw_on(now: Season, was: Season, pointer: Int) -> Bool {
+  require 0 <= pointer < was.raffle.tickets.size
+
+  won = was.raffle.tickets.size - now.raffle.tickets.size
+  now.raffle.tickets == left_by_draw(was.raffle.tickets, pointer)
+    and now.raffle.score == was.raffle.score + won * won
+    and stops_of(now.raffle.draws) == stops_of(was.raffle.draws) + [pointer]
+    and now.year == was.year
+    and now.earlier == was.earlier
+}
+
+pub fn Season.draw(edit self, pointer: Int) {
+  require 0 <= pointer < @raffle.tickets.size
+  claim is_one_draw_on(self, old self, pointer)
+
+  @raffle.draw(pointer)
+}
 
 // Puts every ticket back on this fair's wheel.
 pub fn Season.restart_fair(edit self) {
   claim @raffle.tickets == old @raffle.dealt and @raffle.score == 0
   claim @raffle.par == old @raffle.par and identical(@earlier, old @earlier)
+  claim @raffle.draws.is_empty() and @year == old @year
 
   @raffle = Raffle(@raffle.dealt)
 }
 
 // Once the raffle is over, goes to the next fair, or from the last one to a new year.
 pub fn Season.move_on(edit self) {
+  spec is_last_fair = old @earlier.size == Fair.all.size - 1
+  claim if old @raffle.is_over() { @raffle.draws.is_empty() } else { identical(self, old self) }
+  claim if old @raffle.is_over() and not is_last_fair {
+    @year == old @year and @earlier == old @earlier + [old @raffle]
+  }
+
+  claim if old @raffle.is_over() and is_last_fair { @year == old @year + 1 and @earlier.is_empty() }
+
   if not @raffle.is_over() { return }
   if @next_fair() is some(fair) {
     @earlier.push(replace(edit @raffle, Raffle(fair.deal(@year))))
