@@ -1,31 +1,83 @@
 // What's kept between visits. It's only the year and where the pointer stopped, so a saved game is
 // played back through the rules, and can't hold a wheel or a score that they wouldn't give.
 import json { Json }
+import ./fair { Fair }
+import ./raffle { left_by_stops, stops_decide_the_raffle, stops_of }
 import ./season { Season, first_year }
 
 // `stops` has a list for each fair that has been reached.
 pub data Progress { year: Int = first_year, stops: List<List<Int>> = [] }
 pub Progress is Json
 
+// Whether this has the season's year, and the stops of each fair that it has reached.
+spec fn Progress.records(self, season: Season) -> Bool {
+  @year == season.year
+    and @stops.size == season.earlier.size + 1
+    and @stops[season.earlier.size] == stops_of(season.raffle.draws)
+    and every fair, raffle in season.earlier { @stops[fair] == stops_of(raffle.draws) }
+}
+
+// Whether every stop is on its wheel, and every fair but the last is played to its end.
+spec fn Progress.is_playable(self) -> Bool {
+  1 <= @stops.size <= Fair.all.size and every fair, stops in @stops {
+    dealt = Fair.all[fair].deal(@year)
+    (fair == @stops.size - 1 or left_by_stops(dealt, stops).is_empty())
+      and every turn, pointer in stops { 0 <= pointer < left_by_stops(dealt, stops[..turn]).size }
+  }
+}
+
 pub fn Progress.of(season: Season) -> Progress {
+  claim result.records(season) and result.is_playable()
+
   stops = season.raffles().map(raffle => raffle.draws.map(draw => draw.pointer))
   Progress { year: season.year, stops }
 }
 
 // Plays back as much as makes sense, since the saved text may have been changed by hand.
 pub fn Progress.replay(self) -> Season {
+  claim if @is_playable() { @records(result) }
+
   var season = Season(@year)
   for fair, stops in @stops {
+    invariant season.year == @year and season.earlier.size == max(fair - 1, 0)
+    invariant stops_of(season.raffle.draws) == if fair == 0 { [] } else { @stops[fair - 1] }
+    invariant every i, raffle in season.earlier { @stops[i] == stops_of(raffle.draws) }
+
     if fair > 0 {
       if not season.raffle.is_over() or season.next_fair() is none { break }
       season.move_on()
     }
 
-    for pointer in stops {
+    for turn, pointer in stops {
+      invariant season.year == @year and season.earlier.size == fair
+      invariant stops_of(season.raffle.draws) == stops[..turn]
+      invariant every i, raffle in season.earlier { @stops[i] == stops_of(raffle.draws) }
+
       if not (0 <= pointer < season.raffle.tickets.size) { return season }
       season.draw(pointer)
     }
   }
 
   season
+}
+
+// Any game that can be played comes back as it was, with the same wheels, draws and scores.
+pub proof fn a_saved_game_comes_back(season: Season) {
+  claim if Progress.of(season) returns saved {
+    if saved.replay() returns back { back == season }
+  }
+
+  if Progress.of(season) returns saved {
+    if saved.replay() returns back { progress_decides_the_season(saved, back, season) }
+  }
+}
+
+proof fn progress_decides_the_season(saved: Progress, one: Season, other: Season) {
+  require saved.records(one) and saved.records(other)
+  claim one == other
+
+  stops_decide_the_raffle(one.raffle, other.raffle)
+  prove every fair, raffle in one.earlier { raffle == other.earlier[fair] } by {
+    stops_decide_the_raffle(raffle, other.earlier[fair])
+  }
 }
