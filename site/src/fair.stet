@@ -14,6 +14,7 @@ pub table Fair | title: Str         | month: Str  | lucky_tickets: Int | gaps: S
 }
 
 // A fair always has the same wheel in the same year, so that friends can compare their scores.
+// Saved games are replayed on these wheels too, so any change to a deal would rewrite them.
 pub fn Fair.deal(self, year: Int) -> List<Family> {
   var rng = random.stream(year, Int(self))
   owners = @run_owners(edit rng)

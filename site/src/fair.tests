@@ -1,3 +1,6 @@
+import codec
+import sha256
+import ./notation { spelled }
 import ./raffle { Raffle }
 
 fn count_runs(tickets: [Family]) -> Int {
@@ -15,6 +18,35 @@ test "the year decides the wheel" {
   fair = each(Fair.all)
   expect fair.deal(1953) == fair.deal(1953)
   expect fair.deal(1953) != fair.deal(1954)
+}
+
+fn wheels_of(year: Int) -> Text { Fair.all.map(fair => spelled(fair.deal(year))).join(" ") }
+
+test "no two of the first thousand years have the same wheels" {
+  expect Set.of(List.filled_by(1000, later => wheels_of(1953 + later))).size == 1000
+}
+
+// The next two tests record what players have been dealt, and so what their saved games mean. If
+// one fails, even through a change in `random`, put the old deal back and leave the record alone.
+test "the first years' wheels never change" {
+  expect wheels_of(1953).words().list() == [
+    "FLLPPPLLBBLLLF", "TLLLBFFLLPTPLLLLTT", "LLLLLTTLLLPFPPLLLFFTFFTL",
+    "PBLLLLLBBLLLFFFTTPTTTFLLLLTLLL", "TFFFPPPLLLPLLLLLTTBTBBLLLLBLLLLLLFPT",
+  ]
+  expect wheels_of(1954).words().list() == [
+    "LLBBLLPPPLLLTT", "TFTLLLFFLLLBBPPLLL", "LLTTLLLPFPFLLLLLLFFBBBFL",
+    "LLLLLTLLBFFPPFFFBBLLLLFPLLLLPP", "LLLLFFTTTPPFFTLLLLLTTLLLLPLLLBBFBFLL",
+  ]
+  expect wheels_of(1955).words().list() == [
+    "LLPPLLFLLTTTTL", "FFBLLBLLTTTPTLLLLL", "PLLLPPLLLLLLFFTTTFLLLTPT",
+    "LLLBPLLPLLLFFTBBBTTFFLLLLLLTTL", "BBBLLLBLLLFLLPTPTLLLLLLLLLLTTBBFFFTT",
+  ]
+}
+
+test "no wheel in the first thousand years ever changes" {
+  wheels = List.filled_by(1000, later => wheels_of(1953 + later)).join("\n")
+  expect codec.hex(sha256.sha256(wheels))
+    == "2f8b583eb12d573529917376739978e0631d8e161baeb0640a53dd2a46c42b6e"
 }
 
 test "playing for par gives the Luckhursts most of their tickets in one streak" {

@@ -34,6 +34,20 @@ test "a damaged save is played back as far as it makes sense" {
   expect Progress.of(Progress { stops }.replay()).stops == [[3]]
 }
 
+// In 1955, Easter's LLPPLLFLLTTTTL is played to par. May's FFBLLBLLTTTPTLLLLL then loses its Pike
+// and two Luckhursts, which leaves 4 + 4 + 16 + 49 to be had.
+test "a game that was saved by the first release still means the same" with test_tabs {
+  tab = open_game()
+  tab.store(:local, "progress", `{"year":1955,"stops":[[2,4,6,0],[11,3]]}`)
+  tab.reload()
+  expect tab.is_visible("1955 · fair 2 of 5") and tab.is_visible("Suspicion 6%")
+  expect wheel_on(tab) == "FFBBLLTTTTLLLLL"
+  expect tab.texts(css(".draws li")) == ["Pikes +1", "Luckhursts +4 cost 26"]
+  expect tab.texts(css(".board dd")) == ["5", "104", "78", "13.0"]
+  play(tab, [1])
+  expect tab.stored(:local, "progress") == `{"year":1955,"stops":[[2,4,6,0],[11,3,1]]}`
+}
+
 test "a reload keeps a draw that was still being counted" with test_tabs {
   tab = open_game()
   tab.press("space")
