@@ -4,8 +4,13 @@ import ./controls { Toolbar }
 import ./crowd { Crowd }
 import ./game
 import ./newsletter { Newsletter }
+import ./progress { Progress }
 import ./scenery { Scenery }
+import ./season { Season }
 import ./stage { Stage }
+
+// No handler or task has a way to draw except by a press, or by playing back a saved game.
+claim never uses Season.draw except [game.press, Progress.replay]
 
 // The newsletter and the wheel replace each other, and each has to start at its top.
 task scroll_to_top {

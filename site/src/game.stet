@@ -3,6 +3,7 @@ import storage
 import ./award { Award }
 import ./options
 import ./progress { Progress }
+import ./season { is_one_draw_on }
 import ./sectors { lay_out }
 import ./sound
 import ./spin { Angle, middle_of, speed_after, ticket_under, turned }
@@ -24,20 +25,45 @@ pub live speed = speed_after(@raffle.draws.size, options.is_gentle)
 pub live layout =
   @award?.layout() else lay_out(@raffle.tickets, List.filled(@raffle.tickets.size, 1.0))
 
-pub fn pointer() -> Int { ticket_under(@angle, @raffle.tickets.size) }
+pub fn pointer() -> Int { ticket_under(@angle, @season.raffle.tickets.size) }
 
 // The one control. It starts a still wheel, and stops a turning one just where it was last drawn.
+// A proof can't see into a live value, so this and `draw` read the vars themselves.
 pub fn press() {
-  if @award is not none or @raffle.is_over() { return }
-  if @is_running { draw() }
-  @is_running = not @raffle.is_over()
+  spec is_ready = old @award is none and not old @season.raffle.is_over()
+  spec is_draw = is_ready and old @is_running
+  spec stop = ticket_under(old @angle, old @season.raffle.tickets.size)
+  claim draw.calls.size == if is_draw { 1 } else { 0 }
+  claim if not is_draw {
+    @season == old @season and @angle == old @angle and @is_running == (is_ready or old @is_running)
+  }
+
+  // The draw is of the ticket under the pointer, and it's saved.
+  claim after draw() returned _ { save called }
+  claim before save() { is_draw and is_one_draw_on(@season, old @season, stop) }
+
+  if @award is not none or @season.raffle.is_over() { return }
+  if not @is_running {
+    @is_running = true
+    return
+  }
+
+  draw()
+  save()
+  sound.chime(1)
 }
 
 fn draw() {
-  sound.chime(1)
-  @award = Award(@raffle.tickets, @angle)
+  spec stop = ticket_under(old @angle, old @season.raffle.tickets.size)
+  claim is_one_draw_on(@season, old @season, stop)
+
+  // The wheel stops dead, and the run that's counted off is the one that was drawn.
+  claim @angle == old @angle and @award == Award(old @season.raffle.tickets, old @angle)
+  claim @is_running == not @season.raffle.is_over()
+
+  @award = Award(@season.raffle.tickets, @angle)
   @season.draw(pointer())
-  save()
+  @is_running = not @season.raffle.is_over()
 }
 
 pub fn pause() { @is_running = false }

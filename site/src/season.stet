@@ -23,6 +23,10 @@ pub fn Season.new(year: Int) -> Season {
   Season { year, raffle: Raffle(Fair.easter.deal(year)) }
 }
 
+// A claim about the page's season has to be shown that there can be one, so the build deals it.
+const first_raffle = Raffle(Fair.easter.deal(first_year))
+pub spec fn first_season() -> Season { Season { year: first_year, raffle: first_raffle } }
+
 pub fn Season.fair(self) -> Fair { Fair.all[@earlier.size] }
 
 pub fn Season.next_fair(self) -> Fair? { Fair.all.get(@earlier.size + 1) }
