@@ -1,5 +1,10 @@
 // Plays the page as a person would, by looking at the drawing and pressing at the right moment.
-import test_tabs { BrowserTab, becomes_true, css, open_tab }
+import json
+import test_tabs { BrowserTab, becomes_true, css, open_tab, wait }
+import ./fair { Fair }
+import ./playing { play_badly }
+import ./progress { Progress }
+import ./season { Season }
 
 // Sound needs a real browser, and every frame takes time to run, so tests have no sound and few
 // frames.
@@ -7,6 +12,21 @@ pub fn open_game() -> BrowserTab {
   tab = open_tab("/")
   tab.store(:local, "options", `{"has_sound":false}`)
   tab.set_frame_rate(20)
+  tab
+}
+
+// Opens the page at the start of one of 1953's fairs. It has too few frames for `play`, which could
+// miss a narrow ticket, so use `stop_on`.
+pub fn open_at(fair: Fair) -> BrowserTab {
+  var season = Season(1953)
+  while season.fair() != fair {
+    play_badly(edit season)
+    season.move_on()
+  }
+
+  tab = open_game()
+  tab.set_frame_rate(10)
+  tab.store(:local, "progress", json.encode(Progress.of(season)))
   tab
 }
 
@@ -19,6 +39,14 @@ pub fn wheel_on(tab: BrowserTab) -> Text {
 pub fn rotation(tab: BrowserTab, selector: Str) -> F64 {
   transform = tab.attribute(css(selector), "transform") else panic("it has no transform")
   transform.replace("rotate(", "").replace(")", "").to_float() else panic("it isn't a rotation")
+}
+
+// Watches a turning wheel for a fifth of a second.
+pub fn degrees_a_second(tab: BrowserTab) -> F64 {
+  wait(100ms)
+  start = rotation(tab, ".face")
+  wait(200ms)
+  5.0 * ((rotation(tab, ".face") - start + 360.0) % 360.0)
 }
 
 // How many degrees the middle of a ticket has yet to turn before it's at the top.
@@ -44,4 +72,21 @@ pub fn play(tab: BrowserTab, stops: [Int]) {
     tab.press("space")
     wait_for_award(tab)
   }
+}
+
+// Every wait ends with a frame, so this can leave a turning wheel within a millisecond of any angle.
+// It stops just short of it, and 2 ms more takes it just past.
+pub fn turn_almost_to(tab: BrowserTab, angle: F64) {
+  start = rotation(tab, ".face")
+  wait(1ms)
+  now = rotation(tab, ".face")
+  milliseconds = ((angle - now + 720.0) % 360.0) / ((now - start + 360.0) % 360.0)
+  wait(1ms * (milliseconds - 0.1).to_int_clamped(0, 20_000))
+}
+
+// Stops a turning wheel on the middle of a ticket.
+pub fn stop_on(tab: BrowserTab, ticket: Int) {
+  turn_almost_to(tab, -rotation(tab, ".face .ticket:nth-of-type({ticket + 1})"))
+  tab.press("space")
+  wait_for_award(tab)
 }

@@ -34,6 +34,10 @@ pub proof fn each_draw_quickens_the_wheel(earlier: Size, later: Size, is_gentle:
   claim 0 < speed_after(earlier, is_gentle) < speed_after(later, is_gentle)
 }
 
+pub proof fn slow_halves_the_speed(draws: Size) {
+  claim 2 * speed_after(draws, true) == speed_after(draws, false)
+}
+
 pub fn turned(angle: Angle, speed: Int, milliseconds: F64) -> Angle {
   (angle + (F64(speed) * milliseconds).round().to_int_clamped(0, full_turn)) % full_turn
 }
@@ -41,3 +45,7 @@ pub fn turned(angle: Angle, speed: Int, milliseconds: F64) -> Angle {
 expect [0, 89_999, 90_000, 359_999].map(angle => ticket_under(angle, 4)) == [0, 0, 1, 3]
 expect middle_of(3, 4) == 315_000
 expect turned(350_000, 54, 500.0) == 17_000
+
+test "a wheel turns by its speed times the time" (angle: Angle, speed: u8, milliseconds: u8) {
+  expect turned(angle, speed, F64(milliseconds)) == (angle + Int(speed) * milliseconds) % full_turn
+}
