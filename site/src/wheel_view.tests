@@ -3,7 +3,7 @@
 import math { tau }
 import test_tabs { BrowserTab, css, wait }
 import ./fair { Fair }
-import ./player { open_at, rotation, turn_almost_to, wait_for_award, wheel_on }
+import ./player { open_at, rotation, stop_on, turn_almost_to, wait_for_award, wheel_on }
 
 with test_tabs
 
@@ -160,4 +160,57 @@ fn bearing(from: test_tabs.BoundingBox, to: test_tabs.BoundingBox) -> F64 {
   right = to.x + to.width / 2.0 - from.x - from.width / 2.0
   up = from.y + from.height / 2.0 - to.y - to.height / 2.0
   right.atan2(up) * 360.0 / tau
+}
+
+// The tickets that the star's band covers, which have to be one whole run.
+fn tipped_run(tab: BrowserTab) -> List<Int> {
+  (wheel, tip) = (wheel_on(tab), rotation(tab, ".face .tip"))
+  reach = reach_of(tab, ".tip path:first-child")
+  run = List.filled_by(wheel.size, at => at).filter(at => {
+    signed(rotation(tab, ".face .ticket:nth-of-type({at + 1})") - tip).abs() <= reach + 0.005
+  })
+
+  expect run == run_around(wheel, run[0])
+  expect (reach - 180.0 * F64(run.size) / F64(wheel.size)).abs() < 0.005
+  run
+}
+
+fn follow_tips(tab: BrowserTab) {
+  while wheel_on(tab).size > 0 { stop_on(tab, tipped_run(tab)[0]) }
+}
+
+// These pars are worked out by hand in board.tests, newsletter.tests and annual.tests.
+test "following Granny's tips makes par at every fair" {
+  set_time_limit(120s)
+  (fair, par) =
+    each((Fair.easter, 66), (:may, 100), (:midsummer, 176), (:harvest, 274), (:christmas, 370))
+  tab = open_at(fair)
+  tab.click("Tips")
+  tab.press("space")
+  follow_tips(tab)
+  expect tab.texts(css(".result p")) == ["{par} against a par of {par}"]
+}
+
+// Six Luckhursts go for 36, and leave TTLLLPFPPLLLFFTFFT, worth (1 + 16 + 9) + (1 + 9) + 36.
+test "after a slip, the tips make all that's still possible" {
+  set_time_limit(120s)
+  tab = open_at(:midsummer)
+  tab.click("Tips")
+  tab.press("space")
+  stop_on(tab, 0)
+  expect tab.texts(css(".board dd"))[2] == "108"
+  follow_tips(tab)
+  expect tab.texts(css(".result p")) == ["108 against a par of 176"]
+}
+
+test "there's no tip while the prizes are counted, or once Tips is off" {
+  tab = open_at(:easter)
+  tab.click("Tips")
+  tab.press("space")
+  tab.press("space")
+  expect tab.count(css(".tip")) == 0
+  wait_for_award(tab)
+  expect tab.count(css(".tip")) == 1
+  tab.click("Tips")
+  expect tab.count(css(".tip")) == 0
 }
