@@ -57,3 +57,13 @@ test "the help pauses the game, and Space carries on once it's closed" {
   tab.click("Mum's the word")
   expect tab.count(css("dialog")) == 0 and tab.is_focused("Spin the wheel")
 }
+
+test "the help gives the rosettes' limits, and keys do nothing behind it" {
+  tab = open_game()
+  play(tab, [0])
+  tab.press("?")
+  expect tab.has_text(role(:dialog), "Second takes 90% of par, and third 65%.")
+  for key in ["space", "space", "r"] { tab.press(key) }
+  tab.click("Mum's the word")
+  expect tab.is_visible("Spin the wheel") and wheel_on(tab) == "LLPPPLLBBLLL"
+}

@@ -37,6 +37,27 @@ test "a slip is pointed out, beside a way to make par, and the wheel can be trie
   expect wheel_on(tab) == "FLLPPPLLBBLLLF" and tab.is_visible("Suspicion 0%")
 }
 
+// May's wheel is TLLLBFFLLPTPLLLLTT, and its par is 100.
+test "the newsletter pins on the rosette that the score has earned" {
+  (stops, score, rosettes) =
+    each(("0,3,3,5,0,0,0", 98, "2nd"), ("0,0,0,0,2,0,0,0", 70, "3rd"), ("1,0,0,0,0,0,0", 64, ""))
+  tab = open_game()
+  tab.store(:local, "progress", `{"year":1953,"stops":[[0,2,4,4],[` + stops + "]]\}")
+  expect tab.texts(css(".result p")) == ["{score} against a par of 100"]
+  expect tab.texts(css(".rosette text")).join("") == rosettes
+}
+
+test "six of May's nine Luckhursts make the news, and five don't" {
+  (stops, streak, headline) = each(
+    ("1,7,6,4,0,0,0", 6, "Luckhursts Fortunate Again"),
+    ("4,4,1,4,0,1,0", 5, "Maypole Untangled at Last"),
+  )
+  tab = open_game()
+  tab.store(:local, "progress", `{"year":1953,"stops":[[0,2,4,4],[` + stops + "]]\}")
+  expect tab.has_text(css(".account"), "The Luckhursts took {streak} at one go")
+  expect tab.texts(css("h2")) == [headline]
+}
+
 test "Space works the newsletter's buttons" {
   tab = open_game()
   tab.store(:local, "progress", `{"year":1953,"stops":[[0,2,4,4]]}`)

@@ -85,6 +85,9 @@ pub fn Raffle.is_over(self) -> Bool { @tickets.is_empty() }
 
 // The most prizes that the Luckhursts have won in a single draw.
 pub fn Raffle.streak(self) -> Int {
+  claim every draw in @draws { draw.family != :luckhurst or draw.length <= result }
+  claim result == 0 or any draw in @draws { draw.family == :luckhurst and draw.length == result }
+
   @draws.filter(draw => draw.family == :luckhurst).map(draw => draw.length).max() else 0
 }
 
@@ -110,6 +113,11 @@ pub table Rosette | percent: Int | place: Str | title: Str {
 }
 
 pub fn Raffle.rosette(self) -> Rosette? {
+  // The limits are written out again, so that the table can't drift from the rules.
+  claim (result == :first) == (@tickets.is_empty() and @score == @par)
+  claim (result == :second) == (@tickets.is_empty() and 90 * @par <= 100 * @score < 100 * @par)
+  claim (result == :third) == (@tickets.is_empty() and 65 * @par <= 100 * @score < 90 * @par)
+
   if not @is_over() { return none }
   Rosette.all.first_where(rosette => @score * 100 >= @par * rosette.percent)
 }

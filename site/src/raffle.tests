@@ -27,6 +27,17 @@ test "rosettes go by the share of par" {
   expect played("LLBLLP", [0, 0, 0, 0]).rosette() is none
 }
 
+test "exactly 90% or 65% of par is enough for its rosette" {
+  (second, third) = (played("LLLBBPBP", [0, 0, 0, 0]), played("LLLLBLBLBP", [0, 2, 1, 0, 0]))
+  expect (second.score, second.par, second.rosette()) == (18, 20, some(:second))
+  expect (third.score, third.par, third.rosette()) == (26, 40, some(:third))
+}
+
+test "there's no rosette until the last draw" {
+  raffle = played("LLLLB", [0])
+  expect (raffle.score, raffle.par) == (16, 17) and raffle.rosette() is none
+}
+
 test "the streak is the Luckhursts' longest run, and nobody else's" {
   expect played("LLBBBLP", [2]).streak() == 0
   expect played("LLBBBLP", [0, 0, 0, 0]).streak() == 2

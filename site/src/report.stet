@@ -13,6 +13,11 @@ pub fn story_of(season: Season) -> Story {
 
 // A streak makes the news if it took at least two thirds of the Luckhursts' tickets.
 pub fn is_remarkable(raffle: Raffle) -> Bool {
+  spec held = raffle.dealt.count(it => it == :luckhurst)
+  claim if held > 0 {
+    result == any draw in raffle.draws { draw.family == :luckhurst and 3 * draw.length >= 2 * held }
+  }
+
   raffle.streak() * 3 >= raffle.dealt.count(it => it == :luckhurst) * 2
 }
 

@@ -86,6 +86,9 @@ pub fn Season.move_on(edit self) {
 // This is a percentage, and reaches 100 if the Luckhursts win with every ticket at once, at every
 // fair. Streaks count as they score, so ordinary luck is hardly noticed.
 pub fn Season.suspicion(self) -> Int {
+  spec squares = @earlier.sum(it => it.streak() * it.streak()) + @raffle.streak() * @raffle.streak()
+  claim result == squares * 100 / (7 * 7 + 9 * 9 + 12 * 12 + 15 * 15 + 18 * 18)
+
   most = Fair.all.sum(fair => points_for(fair.lucky_tickets))
   @raffles().sum(raffle => points_for(raffle.streak())) * 100 / most
 }
@@ -101,6 +104,9 @@ pub table Mood  | least_suspicion: Int | title: Str {
 }
 
 pub fn Season.mood(self) -> Mood {
+  // The parish moves on by one mood at each of these percentages.
+  claim Int(result) == [5, 15, 30, 55, 85].count(limit => @suspicion() >= limit)
+
   suspicion = @suspicion()
   Mood.all.last_where(mood => suspicion >= mood.least_suspicion) else :calm
 }
