@@ -97,6 +97,9 @@ task pause_when_away {
   loop {
     await Window.wait_for(["blur", "visibilitychange"])
     pause()
+
+    // A frozen tab doesn't hear another's saves, and would put its old game over them.
+    @saved.read_again()
   }
 }
 

@@ -1,6 +1,6 @@
 import test_tabs { css }
 import ./fair { Fair }
-import ./player { open_game, play, wheel_on }
+import ./player { open_game, play, rotation, wheel_on }
 import ./playing { play_badly }
 
 // This is enough to reach the third fair. The later ones are too slow to search hundreds of times.
@@ -81,4 +81,24 @@ test "the game goes on if it can't be saved" with test_tabs {
   tab.set_storage_full(true)
   play(tab, [0, 2])
   expect wheel_on(tab) == "LLLLBBLLL"
+}
+
+test "a tab that slept through a fair catches up, and doesn't save over it" with test_tabs {
+  tab = open_game()
+  tab.hide()
+  tab.store(:local, "progress", `{"year":1953,"stops":[[0,2,4,4],[]]}`, is_heard: false)
+  tab.show()
+  play(tab, [0])
+  expect tab.stored(:local, "progress") == `{"year":1953,"stops":[[0,2,4,4],[0]]}`
+}
+
+test "looking away loses nothing, even if it couldn't be saved" with test_tabs {
+  tab = open_game()
+  play(tab, [0])
+  tab.set_storage_full(each(true, false))
+  play(tab, [2])
+  held_at = rotation(tab, ".face")
+  tab.hide()
+  tab.show()
+  expect wheel_on(tab) == "LLLLBBLLL" and rotation(tab, ".face") == held_at
 }
