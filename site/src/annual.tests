@@ -67,3 +67,16 @@ test "a new year has new wheels, and no suspicion" {
   expect wheel_on(tab) == "LLBBLLPPPLLLTT"
   expect tab.is_visible("1954 · fair 1 of 5") and tab.is_visible("Suspicion 0%")
 }
+
+test "a save that's been edited to the last possible year can still be finished" {
+  var season = Season(Int.max_value())
+  for _ in Fair.all {
+    season.move_on()
+    play_badly(edit season)
+  }
+
+  tab = open_game()
+  tab.store(:local, "progress", json.encode(Progress.of(season)))
+  tab.click("Begin 1953")
+  expect tab.is_visible("1953 · fair 1 of 5")
+}

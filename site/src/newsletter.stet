@@ -36,7 +36,7 @@ pub view Newsletter() {
         if game.season.next_fair() is some(fair) {
           "On to the {fair.title}"
         } else {
-          "Begin {game.season.year + 1}"
+          "Begin {game.season.next_year()}"
         }
       </button>
     </footer>

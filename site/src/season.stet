@@ -31,6 +31,13 @@ pub fn Season.fair(self) -> Fair { Fair.all[@earlier.size] }
 
 pub fn Season.next_fair(self) -> Fair? { Fair.all.get(@earlier.size + 1) }
 
+// A saved game can be edited to any year, even one that no number comes after.
+pub fn Season.next_year(self) -> Int {
+  claim result == if @year < Int.max_value() { @year + 1 } else { first_year }
+
+  @year.checked_add(1) else first_year
+}
+
 pub fn Season.raffles(self) -> List<Raffle> { @earlier + [@raffle] }
 
 pub fn Season.score(self) -> Int { @raffles().sum(raffle => raffle.score) }
@@ -73,13 +80,15 @@ pub fn Season.move_on(edit self) {
     @year == old @year and @earlier == old @earlier + [old @raffle]
   }
 
-  claim if old @raffle.is_over() and is_last_fair { @year == old @year + 1 and @earlier.is_empty() }
+  claim if old @raffle.is_over() and is_last_fair {
+    @year == old @next_year() and @earlier.is_empty()
+  }
 
   if not @raffle.is_over() { return }
   if @next_fair() is some(fair) {
     @earlier.push(replace(edit @raffle, Raffle(fair.deal(@year))))
   } else {
-    self = Season(@year + 1)
+    self = Season(@next_year())
   }
 }
 
