@@ -74,8 +74,8 @@ pub fn play(tab: BrowserTab, stops: [Int]) {
   }
 }
 
-// Every wait ends with a frame, so this can leave a turning wheel within a millisecond of any angle.
-// It stops just short of it, and 2 ms more takes it just past.
+// Every wait ends with a frame, so this can leave a turning wheel within a millisecond of any
+// angle. It stops just short of it, and 2 ms more takes it just past.
 pub fn turn_almost_to(tab: BrowserTab, angle: F64) {
   start = rotation(tab, ".face")
   wait(1ms)

@@ -39,9 +39,10 @@ pub fn Progress.replay(self) -> Season {
 
   var season = Season(@year)
   for fair, stops in @stops {
+    // The fairs before this one have been played just as they were saved.
+    invariant every i, raffle in season.earlier { @stops[i] == stops_of(raffle.draws) }
     invariant season.year == @year and season.earlier.size == max(fair - 1, 0)
     invariant stops_of(season.raffle.draws) == if fair == 0 { [] } else { @stops[fair - 1] }
-    invariant every i, raffle in season.earlier { @stops[i] == stops_of(raffle.draws) }
 
     if fair > 0 {
       if not season.raffle.is_over() or season.next_fair() is none { break }
@@ -51,7 +52,6 @@ pub fn Progress.replay(self) -> Season {
     for turn, pointer in stops {
       invariant season.year == @year and season.earlier.size == fair
       invariant stops_of(season.raffle.draws) == stops[..turn]
-      invariant every i, raffle in season.earlier { @stops[i] == stops_of(raffle.draws) }
 
       if not (0 <= pointer < season.raffle.tickets.size) { return season }
       season.draw(pointer)
@@ -76,6 +76,7 @@ proof fn progress_decides_the_season(saved: Progress, one: Season, other: Season
   require saved.records(one) and saved.records(other)
   claim one == other
 
+  // The year decides each fair's deal, and its stops decide the rest.
   stops_decide_the_raffle(one.raffle, other.raffle)
   prove every fair, raffle in one.earlier { raffle == other.earlier[fair] } by {
     stops_decide_the_raffle(raffle, other.earlier[fair])
