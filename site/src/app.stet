@@ -5,12 +5,14 @@ import ./crowd { Crowd }
 import ./game
 import ./newsletter { Newsletter }
 import ./progress { Progress }
+import ./raffle { Raffle }
 import ./scenery { Scenery }
 import ./season { Season }
 import ./stage { Stage }
 
 // No handler or task has a way to draw except by a press, or by playing back a saved game.
 claim never uses Season.draw except [game.press, Progress.replay]
+claim never uses Raffle.draw except [Season.draw, Raffle.played_perfectly]
 
 // The newsletter and the wheel replace each other, and each has to start at its top.
 task scroll_to_top {
