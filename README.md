@@ -18,29 +18,55 @@ Your game is saved in the browser. Everybody begins in 1953, and gets the same w
 
 - A draw removes exactly the matching run under the pointer, including across the wheel's seam, and leaves the other tickets in order. The wheel stops dead, with no coasting.
 - A run scores its length squared.
-- The wheel quickens with each draw, and each fair starts at the same speed.
+- The wheel quickens with each draw, and each fair starts at the same speed. That's 9 turns a minute, and each draw adds 2.
 - Par is the most that the wheel's actual tickets can score, so it can be matched but not beaten. Rosettes go to 100%, 90% and 65% of par.
-- Suspicion adds up the square of the Luckhursts' longest streak at each fair, as a share of the most that there could be in a year.
+- Suspicion adds up the square of the Luckhursts' longest streak at each fair, as a share of the most that there could be in a year. The parish's mood hardens at 5%, 15%, 30% and 55%, and at 85% the Bishop is told.
+- A streak makes the news if it takes at least two thirds of the Luckhursts' tickets.
+- A year's wheels never change. A saved game is only its year and where the pointer stopped, so changing a deal would change people's games.
+- When a gap closes, the pointer is left on the line between two tickets. A press in that very frame draws whichever of them the hub names.
 
 ## What's proved
 
-These hold for every wheel, in the functions that make the rules.
+These hold for every wheel and every game, in the functions that make the rules. They're about calls that return, so they don't rule out a panic.
 
-- A draw leaves just the tickets that aren't in the pointer's run, in their order. It takes at least one ticket, and none from another family.
-- Each draw adds the square of the number of tickets that it took to the score.
+**A draw**
+- It leaves just the tickets that aren't in the pointer's run, in their order. It takes at least one ticket, and none from another family.
+- It adds the square of the number of tickets that it took to the score, records where the pointer stopped, and leaves the earlier fairs alone.
+
+**A press**
+- On a turning wheel, it makes one draw, of the ticket whose equal share of the circle holds the wheel's angle. The draw doesn't move the wheel, and a save follows it.
+- On a still wheel, it only starts the wheel. During the count, or once the wheel is empty, it draws nothing.
+- Nothing else on the page draws from your wheel, except playing back a saved game.
+
+These three rest on Stet's model of a page, which is experimental. They stop at the angle: that the wheel is painted at that angle, and that a key or a click makes one press, are only tested.
+
+**Par**
 - No order of draws beats par, and some order makes it.
 - "Still possible" is the score plus the best that the remaining tickets allow, and the costs of the slips add up to its distance from par.
-- The stop that's chosen for a tip loses nothing, and the game that's worked out for "one way to make par" does make par.
-- The ticket that's picked for an angle is the one whose equal share of the circle holds that angle.
-- The speed that's worked out is higher after each draw.
+- The stop that's chosen for a tip loses nothing, and the game that's worked out for "one way to make par" does make par. Putting the star on that stop is only tested.
+
+**The year**
+- Each fair is played on the wheel that's dealt for it in that year, and can't be left until that wheel is empty. A restart puts back just this fair's tickets. What's dealt is only tested.
+- Rosettes, suspicion, the parish's mood and whether a streak makes the news follow the rules above, right up to their limits.
+- Playing back a game's year and stops gives that very game, with the same wheels, draws and scores. That's within one version of the page. Writing them to the browser and reading them back are only tested.
+
+**Speed**
+- The speed that's worked out is higher after each draw, and Slow's is exactly half. That the wheel turns at that speed is only tested.
 
 ## What's only tested
 
-- That the page passes those functions the right things, and shows their answers. Page tests watch the drawing, press when a ticket is under the pointer, and read back the wheel, its speed, the scoreboard and the newsletter.
-- Dealing the wheels, rosettes, suspicion, the choice of headline, and the closing of the gap.
-- Saving, reloading, two tabs at once, held keys, presses during the count, and fitting small screens.
+- That a press draws the ticket that's painted under the pointer. Page tests read the drawing, and press just either side of a run's edge, either side of the seam, and in the frame in which a gap closes, on wheels of up to 36 tickets. One checks the drawing against Chromium's own layout.
+- The wheel's real speed, after each of the largest wheel's draws, with and without Slow.
+- That following the star makes par, on each of 1953's wheels.
+- Dealing. The wheels of the first thousand years are pinned, and so is the meaning of one saved game.
+- That the scoreboard, the crowd and the newsletter show the right figures, and the choice of headline. Some of the gossip, quiet headlines and verdicts are never read back.
+- Saving, reloading, damaged saves, two tabs at once, a tab that has been asleep, held keys, and fitting small screens.
 
 The sound is only checked to play without errors. Nobody has listened to it.
+
+## What's checked as it runs
+
+A saved game's stops are checked as they're played back, and it's cut short at the first that makes no sense.
 
 ## The code
 
@@ -48,7 +74,7 @@ It's all in site/src, where a file's tests and styles have the same name as it d
 
 | Files | What they have |
 |-|-|
-| wheel, par, raffle, spin | The proved rules |
+| wheel, par, raffle, spin | The rules of one raffle |
 | family, fair, season, progress | The year's fairs, and what's saved |
 | sectors, award | The wheel's geometry, and the animation of a draw |
 | gossip, report | What the village says and prints |
