@@ -50,6 +50,16 @@ test "a click on the button or the wheel is one press" {
   expect wheel_on(tab) == "FPPPLLBBLLLF"
 }
 
+test "pinching a still wheel to zoom in draws nothing" {
+  set_time_limit(120s)
+  tab = open_game()
+  tab.finger_down(css(".wheel"), 100.0, 150.0, finger: 1)
+  tab.finger_down(css(".wheel"), 160.0, 150.0, finger: 2)
+  tab.finger_move(css(".wheel"), 240.0, 150.0, finger: 2)
+  for finger in [1, 2] { tab.finger_up(finger: finger) }
+  expect tab.texts(css(".draws li")).is_empty()
+}
+
 test "the wheel quickens with each draw" {
   tab = open_game()
   tab.press("space")
