@@ -60,6 +60,28 @@ test "pinching a still wheel to zoom in draws nothing" {
   expect tab.texts(css(".draws li")).is_empty()
 }
 
+test "a touch is one press if it begins on the wheel or the button, however many fingers join it" {
+  set_time_limit(120s)
+  parts = [".wheel", "#lever", "h1"]
+  (first, is_turning) = (each(parts), each(false, true))
+  tab = open_game()
+  for fingers in 1..=3 {
+    for others in parts {
+      tab.press("r")
+      if is_turning { tab.press("space") }
+      for finger in 1..=fingers {
+        part = if finger == 1 { first } else { others }
+        tab.finger_down(css(part), 60.0 * F64(finger), 30.0, finger: finger)
+      }
+
+      for finger in 1..=fingers { tab.finger_up(finger: finger) }
+      is_press = first != "h1"
+      expect tab.count(css(".draws li")) == if is_press and is_turning { 1 } else { 0 }
+      expect tab.is_visible("Spin the wheel") == not (is_press or is_turning)
+    }
+  }
+}
+
 test "the wheel quickens with each draw" {
   tab = open_game()
   tab.press("space")
