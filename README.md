@@ -17,6 +17,7 @@ Your game is saved in the browser. Everybody begins in 1953, and gets the same w
 ## The rules
 
 - A draw removes exactly the matching run under the pointer, including across the wheel's seam, and leaves the other tickets in order. The wheel stops dead, with no coasting.
+- A touch is one press, made as its first finger lands, however many fingers join it.
 - A run scores its length squared.
 - The wheel quickens with each draw, and each fair starts at the same speed. That's 9 turns a minute, and each draw adds 2.
 - Par is the most that the wheel's actual tickets can score, so it can be matched but not beaten. Rosettes go to 100%, 90% and 65% of par.
@@ -60,7 +61,7 @@ These three rest on Stet's model of a page, which is experimental. They stop at 
 - That following the star makes par, on each of 1953's wheels.
 - Dealing. The wheels of the first thousand years are pinned, and so is the meaning of one saved game.
 - That the scoreboard, the crowd and the newsletter show the right figures, and the choice of headline. Some of the gossip, quiet headlines and verdicts are never read back.
-- Saving, reloading, damaged saves, two tabs at once, a tab that has been asleep, held keys, and fitting small screens.
+- Saving, reloading, damaged saves, two tabs at once, a tab that has been asleep, held keys, several fingers at once, and fitting small screens.
 
 The sound is only checked to play without errors. Nobody has listened to it.
 

@@ -1,10 +1,16 @@
 // The wheel and the button under it. Pressing either one starts or stops the wheel.
+import browser
 import ./game
 import ./wheel_view { Wheel }
 
 // Timing matters, so a press counts as the pointer goes down, and not when it comes up.
 fn press_with(event: PointerEvent) {
-  if event.button == 0 { game.press() }
+  if event.button == 0 and not is_extra_finger(event) { game.press() }
+}
+
+// A finger that lands while another is down is part of the same touch, such as a pinch.
+fn is_extra_finger(event: PointerEvent) -> Bool {
+  event.touch and browser.event_of(event.handle)?.as<browser.PointerEvent>()?.is_primary == false
 }
 
 pub view Stage() {
