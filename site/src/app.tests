@@ -20,6 +20,26 @@ test "the wheel and its button are in view on any screen, even after a long news
   expect not tab.overflows_horizontally(css("html"))
 }
 
+// A game in which 1953's last fair has had these stops.
+fn christmas_after(stops: Str) -> Text {
+  earlier = "[0,2,4,6],[0,3,3,6,5,8],[5,9,8,13,11,11,11],[0,0,5,13,11,8,12,14]"
+  "\{\"year\":1953,\"stops\":[{earlier},[{stops}]]\}"
+}
+
+// These are the most draws that the board can list, and five of them have a cost beside them.
+const fullest_board = "0,3,0,4,3,0,0,0,0,0,0,0,0,0"
+
+// These are a small phone and a tablet, both held sideways.
+test "the button is still in view late in the longest fair" {
+  set_time_limit(120s)
+  (width, height) = each((667, 375), (1024, 640))
+  tab = open_game()
+  tab.resize(width, height)
+  tab.store(:local, "progress", christmas_after(fullest_board))
+  box = tab.bounding_box(css("#lever"))
+  expect box.y + box.height <= F64(height)
+}
+
 test "pressing things at random never breaks the page" {
   set_time_limit(120s)
   tab = open_game()
