@@ -40,6 +40,29 @@ test "the button is still in view late in the longest fair" {
   expect box.y + box.height <= F64(height)
 }
 
+// The sizes include those on both sides of where the styles change.
+test "on any screen, the wheel and its button are in view, and stay put as the board fills" {
+  set_time_limit(120s)
+  width = each(320, 480, 568, 667, 844, 1024, 1920)
+  heights = [320, 375, 479, 481, 607, 610, 700, 1180]
+  tab = open_game()
+  var places = List<test_tabs.BoundingBox>()
+  for stops in ["", fullest_board] {
+    tab.store(:local, "progress", christmas_after(stops))
+    for height in heights {
+      tab.resize(width, height)
+      (wheel, lever) = (tab.bounding_box(css(".wheel")), tab.bounding_box(css("#lever")))
+      expect 0.0 <= wheel.y and lever.y + lever.height <= F64(height)
+      expect wheel.width >= 0.45 * F64(min(width, height))
+      places.push(wheel)
+    }
+  }
+
+  for index in 0..heights.size {
+    expect (places[index].y - places[index + heights.size].y).abs() < 1.0
+  }
+}
+
 test "pressing things at random never breaks the page" {
   set_time_limit(120s)
   tab = open_game()
