@@ -25,3 +25,8 @@ h1 em { color: var(--red) }
 }
 
 @media (height < 30rem) { h1 { font-size: 1.3rem } }
+
+@media (height < 30rem) and (width >= 30rem) {
+  .top { flex-wrap: nowrap }
+  h1 { flex: 1 0 8.5rem; font-size: clamp(1rem, 2.6vw, 1.3rem) }
+}

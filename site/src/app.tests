@@ -53,7 +53,9 @@ test "on any screen, the wheel and its button are in view, and stay put as the b
       tab.resize(width, height)
       (wheel, lever) = (tab.bounding_box(css(".wheel")), tab.bounding_box(css("#lever")))
       expect 0.0 <= wheel.y and lever.y + lever.height <= F64(height)
-      expect wheel.width >= 0.45 * F64(min(width, height))
+
+      // It may have to share the width with the board.
+      expect wheel.width >= min(0.4 * F64(width), 0.45 * F64(height))
       places.push(wheel)
     }
   }

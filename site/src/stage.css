@@ -1,7 +1,8 @@
-.stage { grid-area: stage; display: grid; justify-items: center; align-content: end }
+/* The wheel stands at the foot of the screen, even when a full board makes the page longer. */
+.stage { grid-area: stage; position: sticky; bottom: 1.25rem; align-self: end; display: grid; justify-items: center }
 
 .wheel-box {
-  width: min(100%, max(15rem, (100dvh - 11.5rem) * 0.9));
+  width: min(100%, max(9rem, (100dvh - 11.5rem) * 0.9));
   cursor: pointer;
   user-select: none;
   touch-action: manipulation;
@@ -32,5 +33,7 @@ kbd { border: 1px solid; background: none; color: inherit; font-size: 0.75rem }
 
 @media (hover: none) or (width < 40rem) { kbd { display: none } }
 
-@media (height < 38rem) { .stage { align-content: start } }
 @media (height < 30rem) { #lever { height: 2.6rem; font-size: 1.2rem } }
+
+/* The header is one row here, which leaves more of the height for the wheel. */
+@media (height < 30rem) and (width >= 30rem) { .wheel-box { width: min(100%, max(9rem, (100dvh - 8rem) * 0.9)) } }
