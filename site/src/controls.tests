@@ -4,6 +4,7 @@ import ./player { open_game, play, rotation, wheel_on }
 with test_tabs
 
 const full_wheel = "FLLPPPLLBBLLLF"
+const finished_fair = `{"year":1953,"stops":[[0,2,4,4]]}`
 
 test "holding a key down spins the wheel, and draws nothing" {
   key = each("space", "enter")
@@ -40,6 +41,15 @@ test "Space on another button works that button, and not the wheel" {
   tab.press("space")
   tab.press_in("Pause", "space")
   expect tab.is_visible("Spin the wheel") and wheel_on(tab) == full_wheel
+}
+
+test "Space doesn't turn the sound back on after it's been clicked off at the newsletter" {
+  tab = open_game()
+  tab.store(:local, "progress", finished_fair)
+  tab.store(:local, "options", `{"has_sound":true}`)
+  tab.click("Sound")
+  tab.press("space")
+  expect tab.attribute("Sound", "aria-pressed") == "false"
 }
 
 test "Restart puts the tickets back on a still wheel" {
