@@ -52,6 +52,19 @@ test "Space doesn't turn the sound back on after it's been clicked off at the ne
   expect tab.attribute("Sound", "aria-pressed") == "false"
 }
 
+test "on either screen, a click on any tool hands the focus back to the game" {
+  tab = open_game()
+  if each(false, true) { tab.store(:local, "progress", finished_fair) }
+  tool = each(tab.texts(css(".toolbar button")))
+
+  // A test can't click Pause unless the wheel is turning.
+  tab.press("space")
+  if tab.is_disabled(tool) { return }
+  tab.click(tool)
+  if tab.is_visible(role(:dialog)) { tab.press("escape") }
+  expect tab.is_focused(css("#lever, #newsletter"))
+}
+
 test "Restart puts the tickets back on a still wheel" {
   tab = open_game()
   play(tab, [1])
