@@ -38,13 +38,17 @@ fn use(control: Control) {
   }
 }
 
+fn focus_game() {
+  Window.focus(if game.is_news_out { "newsletter" } else { "lever" })
+}
+
 pub view Toolbar() {
-  // Space works the button that has the focus, so a mouse click hands the focus back to the wheel.
+  // Space works the button that has the focus, so a mouse click hands the focus back to the game.
   <div
     class="toolbar"
     role="presentation"
     on.keydown={if event.key == " " { event.stop_propagation() }}
-    on.click={if event.click_count > 0 { Window.focus("lever") }}
+    on.click={if event.click_count > 0 { focus_game() }}
   >
     <Tool
       icon={icons.pause}
@@ -85,7 +89,7 @@ action close_help() {
 
   @is_help_open = false
   await next_draw()
-  Window.focus("lever")
+  focus_game()
 }
 
 view Help() {

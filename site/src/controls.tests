@@ -65,6 +65,18 @@ test "on either screen, a click on any tool hands the focus back to the game" {
   expect tab.is_focused(css("#lever, #newsletter"))
 }
 
+test "the toolbar stays where it is when it's clicked above a long newsletter" {
+  set_time_limit(120s)
+  tab = open_game()
+  tab.resize(360, 640)
+  tab.store(:local, "progress", finished_fair)
+  wait(1s)
+  place = tab.bounding_box("Slow")
+  tab.click("Slow")
+  wait(1s)
+  expect tab.bounding_box("Slow") == place
+}
+
 test "Restart puts the tickets back on a still wheel" {
   tab = open_game()
   play(tab, [1])

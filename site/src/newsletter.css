@@ -7,6 +7,7 @@
   padding: 1.1rem clamp(1rem, 3vw, 2rem) 0;
   border: 3px solid var(--ink);
   outline: none;
+  scroll-margin-top: 100dvh; /* Taking the focus mustn't scroll the toolbar away. */
   background: var(--paper);
   box-shadow: 8px 8px 0 #33241f44;
   font: 1.05rem / 1.35 var(--font-heading);
