@@ -43,3 +43,11 @@ test "sound is on until it's turned off" {
   tab.reload()
   expect tab.attribute("Sound", "aria-pressed") == "false"
 }
+
+test "a tab that slept while Slow was turned on elsewhere catches up" {
+  tab = open_game()
+  tab.hide()
+  tab.store(:local, "options", `{"is_gentle":true,"has_sound":false}`, is_heard: false)
+  tab.show()
+  expect tab.texts(css(".board dd")).last() == "4.5"
+}
