@@ -1,4 +1,4 @@
-import test_tabs { css, wait }
+import test_tabs { css, open_tab, wait }
 import ./player { open_game }
 
 with test_tabs
@@ -63,6 +63,21 @@ test "on any screen, the wheel and its button are in view, and stay put as the b
   for index in 0..heights.size {
     expect (places[index].y - places[index + heights.size].y).abs() < 1.0
   }
+}
+
+test "a tab that wakes shows just what a new one would, whatever was saved while it slept" {
+  (sleeper, other) = (open_tab("/"), open_tab("/", browser: "other"))
+  sleeper.hide()
+  other.click("Sound")
+  for key in ["space", "space"] { other.press(key) }
+  other.click(each("Restart", "Slow", "Tips"))
+  for key in other.stored_keys(:local) {
+    sleeper.store(:local, key, other.stored(:local, key), is_heard: false)
+  }
+
+  sleeper.show()
+  other.reload()
+  expect sleeper.screen() == other.screen()
 }
 
 test "pressing things at random never breaks the page" {
