@@ -100,6 +100,7 @@ task pause_when_away {
 
     // A frozen tab doesn't hear another's saves, and would put its old game over them.
     @saved.read_again()
+    options.read_again()
   }
 }
 

@@ -14,3 +14,5 @@ pub live has_sound = @saved.value.has_sound
 pub fn toggle_gentle() { @saved.change(it => it.is_gentle = not it.is_gentle) }
 pub fn toggle_tips() { @saved.change(it => it.shows_tips = not it.shows_tips) }
 pub fn toggle_sound() { @saved.change(it => it.has_sound = not it.has_sound) }
+
+pub fn read_again() { @saved.read_again() }

@@ -31,6 +31,9 @@ test "an option works even if it can't be saved" {
   tab.set_storage_full(true)
   tab.click("Slow")
   expect tab.texts(css(".board dd")).last() == "4.5"
+  tab.hide()
+  tab.show()
+  expect tab.texts(css(".board dd")).last() == "4.5"
 }
 
 test "sound is on until it's turned off" {
