@@ -8,6 +8,15 @@ It's a page of HTML and SVG, written in Stet. Stet's pages are experimental, and
     stet test           # runs the tests, some of which need Chromium
     stet prove          # proves the claims
 
+## Questions for the owner
+
+The brief doesn't settle these.
+
+1. **Should a finished fair be harder to lose?** R, Restart and "Try this wheel again" wipe it at once, even a first prize, and beginning a new year wipes the old one. On a short phone the newsletter's buttons appear where the big button was, so one tap too many can press one. The page could ask first, or keep the best result.
+2. **Should a swipe on a turning wheel draw?** It does, because a press counts as the finger lands, so scrolling or pinching from there costs a run. The wheel could wait for the finger to lift, or only the button could take a touch.
+3. **Should the page say when a save is damaged?** It plays back what it can, or begins 1953, without a word, and the next draw saves over it.
+4. **Are the speeds, and the limits for rosettes, news and moods, the right ones?** They're in the rules below. A limit has to be changed there, in the code and in its claim.
+
 ## How to play
 
 Press Space, the wheel or the big button to spin, and again to draw. P pauses, R restarts the fair, and ? opens the help. **Slow** halves the speed, and **Tips** marks a best run to draw next. Neither affects your score.
@@ -21,7 +30,7 @@ Your game is saved in the browser. Everybody begins in 1953, and gets the same w
 - A run scores its length squared.
 - The wheel quickens with each draw, and each fair starts at the same speed. That's 9 turns a minute, and each draw adds 2.
 - Par is the most that the wheel's actual tickets can score, so it can be matched but not beaten. Rosettes go to 100%, 90% and 65% of par.
-- Suspicion adds up the square of the Luckhursts' longest streak at each fair, as a share of the most that there could be in a year. The parish's mood hardens at 5%, 15%, 30% and 55%, and at 85% the Bishop is told.
+- Suspicion adds up the square of the Luckhursts' longest streak at each fair, as a percentage of the most that there could be in a year, rounded down. The parish's mood hardens at 5%, 15%, 30% and 55%, and at 85% the Bishop is told.
 - A streak makes the news if it takes at least two thirds of the Luckhursts' tickets.
 - A year's wheels never change. A saved game is only its year and where the pointer stopped, so changing a deal would change people's games.
 - When a gap closes, the pointer is left on the line between two tickets. A press in that very frame draws whichever of them the hub names.
@@ -39,7 +48,7 @@ These hold for every wheel and every game, in the functions that make the rules.
 - On a still wheel, it only starts the wheel. During the count, or once the wheel is empty, it draws nothing.
 - Nothing else on the page draws from your wheel, except playing back a saved game.
 
-These three rest on Stet's model of a page, which is experimental. They stop at the angle: that the wheel is painted at that angle, and that a key or a click makes one press, are only tested.
+These three rest on Stet's model of a page, which is experimental. They start from a press and an angle. That the wheel is painted at that angle is only tested, and so is what counts as a press: one key, click or touch, and nothing else.
 
 **Par**
 - No order of draws beats par, and some order makes it.
@@ -61,7 +70,8 @@ These three rest on Stet's model of a page, which is experimental. They stop at 
 - That following the star makes par, on each of 1953's wheels.
 - Dealing. The wheels of the first thousand years are pinned, and so is the meaning of one saved game.
 - That the scoreboard, the crowd and the newsletter show the right figures, and the choice of headline. Some of the gossip, quiet headlines and verdicts are never read back.
-- Saving, reloading, damaged saves, two tabs at once, a tab that has been asleep, held keys, several fingers at once, and fitting small screens.
+- Saving, reloading, damaged saves, two tabs at once, a tab that has been asleep, held keys, several fingers at once, and where the toolbar leaves the focus.
+- That the wheel and its button are in view, and stay put, on screens from 320 pixels each way.
 
 The sound is only checked to play without errors. Nobody has listened to it.
 
