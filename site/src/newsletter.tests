@@ -1,5 +1,5 @@
 import test_tabs { css, wait }
-import ./player { open_game, play, wheel_on }
+import ./player { draw_last_run, open_game, open_saved, play, wheel_on }
 
 with test_tabs
 
@@ -63,4 +63,23 @@ test "Space works the newsletter's buttons" {
   tab.store(:local, "progress", `{"year":1953,"stops":[[0,2,4,4]]}`)
   tab.press_in("On to the May Fair", "space")
   expect tab.is_visible("1953 · fair 2 of 5") and tab.is_visible("Spin the wheel")
+}
+
+test "a tap too many after the last draw neither wipes the prize nor skips the news" {
+  set_time_limit(120s)
+  tab = open_saved("[[0,2,0]]")
+  tab.resize(667, 375)
+
+  // A test can't aim at a button while the newsletter is spinning in.
+  tab.set_reduced_motion(true)
+  draw_last_run(tab)
+  wait(500ms)
+  for button in ["Try this wheel again", "On to the May Fair"] {
+    tab.tap(button)
+    expect tab.is_visible("66 against a par of 66") and tab.count(css("dialog")) == 0
+  }
+
+  wait(1s)
+  tab.tap("On to the May Fair")
+  expect tab.is_visible("1953 · fair 2 of 5")
 }

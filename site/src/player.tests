@@ -15,6 +15,15 @@ pub fn open_game() -> BrowserTab {
   tab
 }
 
+// A saved game in 1953, with stops such as "[[0,2,0,0],[1]]".
+pub fn saved_game(stops: Str) -> Text { "\{\"year\":1953,\"stops\":{stops}\}" }
+
+pub fn open_saved(stops: Str) -> BrowserTab {
+  tab = open_game()
+  tab.store(:local, "progress", saved_game(stops))
+  tab
+}
+
 // Opens the page at the start of one of 1953's fairs. It has too few frames for `play`, which could
 // miss a narrow ticket, so use `stop_on`.
 pub fn open_at(fair: Fair) -> BrowserTab {
@@ -89,4 +98,15 @@ pub fn stop_on(tab: BrowserTab, ticket: Int) {
   turn_almost_to(tab, -rotation(tab, ".face .ticket:nth-of-type({ticket + 1})"))
   tab.press("space")
   wait_for_award(tab)
+}
+
+// Draws the only run that's left, and returns within a frame of the newsletter's appearing.
+pub fn draw_last_run(tab: BrowserTab) {
+  for _ in 0..2 { tab.press("space") }
+  for _ in 0..100 {
+    if tab.count(css("#newsletter")) == 1 { return }
+    wait(50ms)
+  }
+
+  panic("the newsletter never came")
 }
