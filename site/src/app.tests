@@ -1,5 +1,5 @@
 import test_tabs { css, open_tab, wait }
-import ./player { open_game }
+import ./player { christmas_after, open_game }
 
 with test_tabs
 
@@ -18,12 +18,6 @@ test "the wheel and its button are in view on any screen, even after a long news
   }
 
   expect not tab.overflows_horizontally(css("html"))
-}
-
-// A game in which 1953's last fair has had these stops.
-fn christmas_after(stops: Str) -> Text {
-  earlier = "[0,2,4,6],[0,3,3,6,5,8],[5,9,8,13,11,11,11],[0,0,5,13,11,8,12,14]"
-  "\{\"year\":1953,\"stops\":[{earlier},[{stops}]]\}"
 }
 
 // These are the most draws that the board can list, and five of them have a cost beside them.

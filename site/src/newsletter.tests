@@ -1,5 +1,5 @@
 import test_tabs { css, wait }
-import ./player { draw_last_run, open_game, open_saved, play, wheel_on }
+import ./player { christmas_after, draw_last_run, open_game, open_saved, play, wheel_on }
 
 with test_tabs
 
@@ -81,5 +81,32 @@ test "a tap too many after the last draw neither wipes the prize nor skips the n
 
   wait(1s)
   tab.tap("On to the May Fair")
+  expect tab.is_visible("1953 · fair 2 of 5")
+}
+
+// The year's last newsletter has the most buttons.
+test "each of the newsletter's buttons ignores clicks and taps for a second, and then works" {
+  set_time_limit(120s)
+  (is_tap, place) = (each(false, true), each(0..3))
+  tab = open_game()
+  tab.set_reduced_motion(true)
+  tab.store(:local, "progress", christmas_after("0,3,0,4,3,0,0,0,0,0,0,0,0,0"))
+  draw_last_run(tab)
+  (buttons, shown) = (tab.texts(css("#newsletter button")), tab.screen())
+  expect buttons.size == 3
+  for (delay, works) in [(0ms, false), (900ms, false), (150ms, true)] {
+    wait(delay)
+    if is_tap { tab.tap(buttons[place]) } else { tab.click(buttons[place]) }
+    expect (tab.screen() != shown) == works
+
+    // If the button took the focus, one Space too many would work it.
+    if not works { expect tab.is_focused(css("#newsletter")) }
+  }
+}
+
+test "the keyboard works the newsletter's buttons at once" {
+  tab = open_saved("[[0,2,0]]")
+  draw_last_run(tab)
+  tab.press_in("On to the May Fair", each("space", "enter"))
   expect tab.is_visible("1953 · fair 2 of 5")
 }

@@ -18,6 +18,11 @@ pub fn open_game() -> BrowserTab {
 // A saved game in 1953, with stops such as "[[0,2,0,0],[1]]".
 pub fn saved_game(stops: Str) -> Text { "\{\"year\":1953,\"stops\":{stops}\}" }
 
+// A game in which 1953's last fair has had these stops.
+pub fn christmas_after(stops: Str) -> Text {
+  saved_game("[[0,2,4,6],[0,3,3,6,5,8],[5,9,8,13,11,11,11],[0,0,5,13,11,8,12,14],[{stops}]]")
+}
+
 pub fn open_saved(stops: Str) -> BrowserTab {
   tab = open_game()
   tab.store(:local, "progress", saved_game(stops))
