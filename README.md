@@ -27,6 +27,7 @@ Your game is saved in the browser. Everybody begins in 1953, and gets the same w
 
 - A draw removes exactly the matching run under the pointer, including across the wheel's seam, and leaves the other tickets in order. The wheel stops dead, with no coasting.
 - A touch is one press, made as its first finger lands, however many fingers join it.
+- For the first second after a fair's last count ends, a click or tap on the newsletter's buttons does nothing. The keyboard works them at once.
 - A run scores its length squared.
 - The wheel quickens with each draw, and each fair starts at the same speed. That's 9 turns a minute, and each draw adds 2.
 - Par is the most that the wheel's actual tickets can score, so it can be matched but not beaten. Rosettes go to 100%, 90% and 65% of par.

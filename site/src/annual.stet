@@ -53,7 +53,9 @@ pub view AnnualReport() {
       <p>
         <b>"The year's total was {game.season.score()}, against a par of {game.season.par()}."</b>
       </p>
-      <button on.click={copy_results()}>"Copy my results"</button>
+      <button on.click={if not game.is_stray(event) { copy_results() }}>
+        "Copy my results"
+      </button>
     </div>
     <data_table.Table table={@results} label="The year's raffles" cards={false}/>
   </section>

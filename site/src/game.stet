@@ -93,6 +93,15 @@ fn reset_wheel() {
   @angle = middle_of(0, @raffle.dealt.size)
 }
 
+// The newsletter's buttons can appear where the big button was, just as someone presses it again.
+pub fn is_stray(click: PointerEvent) -> Bool { let_news_land.running and click.click_count > 0 }
+
+action let_news_land() {
+  restart if running
+
+  await sleep(1s)
+}
+
 task pause_when_away {
   loop {
     await Window.wait_for(["blur", "visibilitychange"])
@@ -122,6 +131,7 @@ fn advance(milliseconds: F64) {
     if award.counted() > counted { sound.chime(award.counted()) }
     @angle = award.angle()
     if award.is_done() { @award = none }
+    if @is_news_out { let_news_land() }
   } else {
     last_ticket = pointer()
     @angle = turned(@angle, @speed, milliseconds)

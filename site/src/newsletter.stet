@@ -11,7 +11,13 @@ pub view Newsletter() {
   live story = story_of(game.season)
 
   // The page takes the focus, and not a button, so that one Space too many doesn't skip the news.
-  <main id="newsletter" tabindex="-1" autofocus aria-label="The parish newsletter">
+  <main
+    id="newsletter"
+    tabindex="-1"
+    autofocus
+    aria-label="The parish newsletter"
+    on.mousedown={if game.is_stray(event) { event.prevent_default() }}
+  >
     <header>
       <p class="masthead">"The Parish Pump"</p>
       <p class="dateline">
@@ -31,8 +37,10 @@ pub view Newsletter() {
     if game.season.next_fair() is none { <AnnualReport/> }
     // The buttons stay in view, except where they would tempt someone to skip the verdict.
     <footer class.pinned={game.season.next_fair() is not none}>
-      <button on.click={game.restart_fair()}>"Try this wheel again"</button>
-      <button class="primary" on.click={game.move_on()}>
+      <button on.click={if not game.is_stray(event) { game.restart_fair() }}>
+        "Try this wheel again"
+      </button>
+      <button class="primary" on.click={if not game.is_stray(event) { game.move_on() }}>
         if game.season.next_fair() is some(fair) {
           "On to the {fair.title}"
         } else {

@@ -76,7 +76,8 @@ test "a tap too many after the last draw neither wipes the prize nor skips the n
   wait(500ms)
   for button in ["Try this wheel again", "On to the May Fair"] {
     tab.tap(button)
-    expect tab.is_visible("66 against a par of 66") and tab.count(css("dialog")) == 0
+    expect tab.texts(css(".result p")) == ["66 against a par of 66"]
+    expect tab.count(css("dialog")) == 0
   }
 
   wait(1s)
