@@ -1,5 +1,5 @@
 import test_tabs { css, role, wait }
-import ./player { open_game, play, rotation, wheel_on }
+import ./player { open_game, open_saved, play, rotation, wheel_on }
 
 with test_tabs
 
@@ -101,4 +101,22 @@ test "the help gives the rosettes' limits, and keys do nothing behind it" {
   for key in ["space", "space", "r"] { tab.press(key) }
   tab.click("Mum's the word")
   expect tab.is_visible("Spin the wheel") and wheel_on(tab) == "LLPPPLLBBLLL"
+}
+
+const question = "Give back the rosette?"
+
+test "R and Restart ask before they wipe a first prize" {
+  tab = open_saved("[[0,2,0,0]]")
+  tab.press("r")
+  expect tab.is_visible(question)
+  tab.press("space")
+  expect not tab.is_visible(question)
+  tab.reload()
+  expect tab.texts(css(".result p")) == ["66 against a par of 66"]
+
+  tab.click("Restart")
+  expect tab.is_visible(question)
+  tab.click("Start again")
+  expect wheel_on(tab) == full_wheel and tab.is_visible("Spin the wheel")
+  expect tab.texts(css(".score dd")) == ["0"]
 }
