@@ -1,3 +1,4 @@
+import widgets/dialog
 import widgets/toasts
 import ./board { Board }
 import ./controls { Toolbar }
@@ -13,6 +14,11 @@ import ./stage { Stage }
 // No handler or task has a way to draw except by a press, or by playing back a saved game.
 claim never uses Season.draw except [game.press, Progress.replay]
 claim never uses Raffle.draw except [Season.draw, Raffle.played_perfectly]
+
+// No handler or task wipes a rosette unless it has just asked, and been told to.
+claim before Season.restart_fair(wiped) {
+  wiped.raffle.rosette() is none or dialog.confirm returned true
+}
 
 // The newsletter and the wheel replace each other, and each has to start at its top.
 task scroll_to_top {

@@ -1,5 +1,5 @@
-import test_tabs { css, role, wait }
-import ./player { open_game, open_saved, play, rotation, wheel_on }
+import test_tabs { BrowserTab, css, role, wait }
+import ./player { open_game, open_saved, play, rotation, saved_game, wheel_on }
 
 with test_tabs
 
@@ -119,4 +119,111 @@ test "R and Restart ask before they wipe a first prize" {
   tab.click("Start again")
   expect wheel_on(tab) == full_wheel and tab.is_visible("Spin the wheel")
   expect tab.texts(css(".score dd")) == ["0"]
+}
+
+fn restart_by(tab: BrowserTab, control: Str) {
+  if control == "r" { tab.press("r") } else { tab.click(control) }
+}
+
+// These are 100, 98 and 70 out of May's 100.
+test "every way to restart asks about every rosette, and only \"Start again\" gives it back" {
+  set_time_limit(120s)
+  stops = each("0,3,3,6,5,8", "0,3,3,5,0,0,0", "0,0,0,0,2,0,0,0")
+  control = each("r", "Restart", "Try this wheel again")
+  tab = open_saved("[[0,2,0,0],[{stops}]]")
+  wait(1s)
+  shown = tab.screen()
+  for answer in ["Keep it", "escape", "space", "enter", "Start again"] {
+    expect tab.screen() == shown and tab.is_focused(css("#newsletter"))
+    expect tab.stored(:local, "progress") == saved_game("[[0,2,0,0],[{stops}]]")
+    restart_by(tab, control)
+    expect tab.is_visible(question) and tab.is_focused("Keep it")
+    expect tab.texts(css("dialog button")) == ["Keep it", "Start again"]
+    if answer.has(' ') { tab.click(answer) } else { tab.press(answer) }
+  }
+
+  expect tab.stored(:local, "progress") == saved_game("[[0,2,0,0],[]]")
+  expect tab.count(css("dialog")) == 0 and tab.is_focused("Spin the wheel")
+}
+
+// The first has 64 out of 100, and the others have tickets left. The last has scored 97 already.
+test "a fair with no rosette restarts at once" {
+  (stops, control) =
+    (each("1,0,0,0,0,0,0", "0,3", "0,3,3,5,0,0"), each("r", "Restart", "Try this wheel again"))
+  tab = open_saved("[[0,2,0,0],[{stops}]]")
+  if control == "Try this wheel again" and stops != "1,0,0,0,0,0,0" { return }
+  wait(1s)
+  restart_by(tab, control)
+  expect tab.stored(:local, "progress") == saved_game("[[0,2,0,0],[]]")
+  expect tab.count(css("dialog")) == 0 and tab.is_visible("Spin the wheel")
+}
+
+test "a restart asks during the last count too, and the question outlasts it" {
+  (control, delay, answer) = (each("r", "Restart"), each(0s, 3s), each("Keep it", "Start again"))
+  tab = open_saved("[[0,2,0]]")
+  for _ in 0..2 { tab.press("space") }
+  restart_by(tab, control)
+  wait(delay)
+  expect tab.is_visible(question) and tab.is_focused("Keep it")
+  tab.click(answer)
+  wait(3s)
+  expect tab.is_focused(css("#lever, #newsletter"))
+  expect tab.stored(:local, "progress")
+    == saved_game(if answer == "Keep it" { "[[0,2,0,0]]" } else { "[[]]" })
+}
+
+test "keys do nothing behind the question, even after a click beside it" {
+  set_time_limit(120s)
+  tab = open_saved("[[0,2,0,0]]")
+  wait(1s)
+  tab.press("r")
+  shown = tab.screen()
+  for _ in 0..2 {
+    for key in ["r", "p", "?"] { tab.press(key) }
+    expect tab.is_visible(question) and tab.screen() == shown
+    tab.point_at(css("dialog"), -40.0, -40.0)
+    tab.pointer_down()
+    tab.pointer_up()
+  }
+}
+
+// The other tab wins a different rosette, or the next fair's, or restarts this one.
+test "the question closes if another tab changes the game, whenever this one finds out" {
+  newer = saved_game(each("[[3,5,0,0]]", "[[0,2,0,0],[0,3,3,5,0,0,0]]", "[[]]"))
+  tab = open_saved("[[0,2,0,0]]")
+  tab.press("r")
+  match each(0..3) {
+    0 => tab.store(:local, "progress", newer)
+    1 => {
+      tab.hide()
+      tab.store(:local, "progress", newer, is_heard: false)
+      tab.show()
+    }
+    else => {
+      tab.store(:local, "progress", newer, is_heard: false)
+      tab.click("Start again")
+    }
+  }
+
+  expect tab.count(css("dialog")) == 0 and tab.stored(:local, "progress") == newer
+  expect tab.is_focused(css("#lever, #newsletter"))
+}
+
+test "when two tabs ask at once, one answer closes both questions" {
+  (first, second) = (open_saved("[[0,2,0,0]]"), open_game())
+  for tab in [first, second] { tab.press("r") }
+
+  // An option isn't part of the game.
+  first.store(:local, "options", `{"is_gentle":true,"has_sound":false}`)
+  expect first.is_visible(question) and second.is_visible(question)
+  second.click("Start again")
+  expect first.count(css("dialog")) == 0 and wheel_on(first) == full_wheel
+}
+
+test "a restart doesn't wipe a rosette that this tab hasn't heard of" {
+  tab = open_saved("[[0,2]]")
+  tab.store(:local, "progress", saved_game("[[0,2,0,0]]"), is_heard: false)
+  tab.press("r")
+  expect tab.stored(:local, "progress") == saved_game("[[0,2,0,0]]")
+  expect tab.texts(css(".result p")) == ["66 against a par of 66"]
 }
