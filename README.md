@@ -28,6 +28,7 @@ Your game is saved in the browser. Everybody begins in 1953, and gets the same w
 - A draw removes exactly the matching run under the pointer, including across the wheel's seam, and leaves the other tickets in order. The wheel stops dead, with no coasting.
 - A touch is one press, made as its first finger lands, however many fingers join it.
 - For the first second after a fair's last count ends, a click or tap on the newsletter's buttons does nothing. The keyboard works them at once.
+- A restart never wipes a rosette unless you've answered "Start again" for that very result. Once a fair's wheel is empty and it has earned one, even during the last count, R, Restart and "Try this wheel again" first ask "Give back the rosette?". "Keep it" has the focus, and Escape keeps it too. Keys do nothing to the game behind the question, and it closes if another tab changes the game. Any other fair restarts at once.
 - A run scores its length squared.
 - The wheel quickens with each draw, and each fair starts at the same speed. That's 9 turns a minute, and each draw adds 2.
 - Par is the most that the wheel's actual tickets can score, so it can be matched but not beaten. Rosettes go to 100%, 90% and 65% of par.

@@ -16,6 +16,9 @@
 .family-finch { --family: #62c49b }
 .family-tolley { --family: #d7b8f3 }
 
+dialog.confirm { background: var(--paper) }
+dialog.confirm h2 { font: bold 1.4rem var(--font-heading) }
+
 /* The wheel has to turn, but nothing else needs to move. */
 @media (prefers-reduced-motion: reduce) {
   * { animation: none !important; transition: none !important }

@@ -20,6 +20,11 @@ claim before Season.restart_fair(wiped) {
   wiped.raffle.rosette() is none or dialog.confirm returned true
 }
 
+// And what it wipes is the very result that it asked about.
+claim before Season.restart_fair(wiped) {
+  wiped.raffle.rosette() is none or controls.gives_back_rosette(wiped) returned true
+}
+
 // The newsletter and the wheel replace each other, and each has to start at its top.
 task scroll_to_top {
   restart on game.is_news_out
@@ -37,6 +42,7 @@ view Page() {
     } else {
       <main class="fairground"><Stage/><Board/><Crowd/></main>
     }
+    <dialog.ConfirmDialog/>
     <toasts.ToastList/>
   </div>
 }

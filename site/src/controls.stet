@@ -5,6 +5,7 @@ import widgets/shortcuts { Command }
 import ./game
 import ./options
 import ./raffle { Rosette }
+import ./season { Season }
 
 type Control = press | pause | restart | help
 
@@ -19,7 +20,7 @@ live commands = [
 ]
 
 pub fn hear_key(event: KeyEvent) {
-  if game.is_news_out and event.key == " " { return }
+  if restart_fair.running or (game.is_news_out and event.key == " ") { return }
   control = @listener.press(event, @commands) else return
 
   // Holding Space mustn't draw run after run.
@@ -30,7 +31,7 @@ fn use(control: Control) {
   match control {
     :press => game.press()
     :pause => game.pause()
-    :restart => game.restart_fair()
+    :restart => restart_fair()
     :help => {
       game.pause()
       @is_help_open = true
@@ -38,8 +39,48 @@ fn use(control: Control) {
   }
 }
 
+pub action restart_fair() {
+  skip if running
+
+  game.read_again()
+  seen = game.season
+  if seen.raffle.rosette() is none {
+    game.restart_fair()
+  } else {
+    on_exit(() => return_focus())
+    if await gives_back_rosette(seen) { game.restart_fair() }
+  }
+}
+
+// An answer is only good for the game that it was asked about.
+fn gives_back_rosette(season: Season) -> Bool {
+  is_given = await dialog.confirm(
+    "Give back the rosette?",
+    accept: "Start again",
+    decline: "Keep it",
+    is_destructive: true,
+  )
+  game.read_again()
+  is_given and game.season == season
+}
+
+// Only another tab can change the game while the question is open.
+task withdraw_question {
+  restart on game.season
+
+  restart_fair.stop()
+}
+
 fn focus_game() {
   Window.focus(if game.is_news_out { "newsletter" } else { "lever" })
+}
+
+// A dialog has to have gone before anything behind it can take the focus.
+action return_focus() {
+  skip if running
+
+  await next_draw()
+  focus_game()
 }
 
 pub view Toolbar() {
@@ -84,12 +125,9 @@ view Tool(icon: icons.Drawing, label: Str, ...button) {
   <button class="tool" ...><Icon name={icon}/>{label}</button>
 }
 
-action close_help() {
-  skip if running
-
+fn close_help() {
   @is_help_open = false
-  await next_draw()
-  focus_game()
+  return_focus()
 }
 
 view Help() {

@@ -82,6 +82,8 @@ pub fn move_on() {
 
 fn save() { @saved.set(Progress.of(@season)) }
 
+pub fn read_again() { @saved.read_again() }
+
 fn follow_other_tab() {
   @season = @saved.value.replay()
   reset_wheel()
@@ -108,7 +110,7 @@ task pause_when_away {
     pause()
 
     // A frozen tab doesn't hear another's saves, and would put its old game over them.
-    @saved.read_again()
+    read_again()
     options.read_again()
   }
 }

@@ -1,6 +1,7 @@
 // The parish newsletter, which takes the wheel's place once a raffle is over.
 import ./annual { AnnualReport }
 import ./board { Draws, Suspicion }
+import ./controls
 import ./family { Family }
 import ./game
 import ./raffle { Raffle, Rosette }
@@ -37,7 +38,7 @@ pub view Newsletter() {
     if game.season.next_fair() is none { <AnnualReport/> }
     // The buttons stay in view, except where they would tempt someone to skip the verdict.
     <footer class.pinned={game.season.next_fair() is not none}>
-      <button on.click={if not game.is_stray(event) { game.restart_fair() }}>
+      <button on.click={if not game.is_stray(event) { controls.restart_fair() }}>
         "Try this wheel again"
       </button>
       <button class="primary" on.click={if not game.is_stray(event) { game.move_on() }}>
