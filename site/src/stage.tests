@@ -1,6 +1,8 @@
 import test_tabs { css, wait }
 import ./family { Family }
-import ./player { open_game, play, rotation, wait_for_award, wait_for_ticket, wheel_on }
+import ./player {
+  degrees_a_second, open_game, play, rotation, wait_for_award, wait_for_ticket, wheel_on,
+}
 
 with test_tabs
 
@@ -140,4 +142,20 @@ test "a remarkable streak throws up a prize for each ticket, and the next winner
     expect tab.count(css(".prize")) == prizes
     wait_for_award(tab)
   }
+}
+
+test "swiping up from the turning wheel scrolls the page, and costs no run" {
+  set_time_limit(120s)
+  tab = open_game()
+  tab.resize(390, 664)
+  tab.press("space")
+  top = tab.bounding_box(css("h1")).y
+  tab.finger_down(css(".wheel-box"), 180.0, 250.0)
+  tab.finger_move(css(".wheel-box"), 180.0, 50.0)
+  tab.finger_up()
+  expect tab.bounding_box(css("h1")).y < top - 100.0
+  expect tab.texts(css(".score dd")) == ["0"] and wheel_on(tab) == "FLLPPPLLBBLLLF"
+  expect degrees_a_second(tab) == 0.0
+  tab.press("space")
+  expect tab.is_visible("Stop!") and tab.texts(css(".score dd")) == ["0"]
 }
