@@ -1,4 +1,4 @@
-import test_tabs { css, wait }
+import test_tabs { BrowserTab, css, wait }
 import ./family { Family }
 import ./player {
   degrees_a_second, open_game, play, rotation, wait_for_award, wait_for_ticket, wheel_on,
@@ -62,7 +62,7 @@ test "pinching a still wheel to zoom in draws nothing" {
   expect tab.texts(css(".draws li")).is_empty()
 }
 
-test "a touch is one press if it begins on the wheel or the button, however many fingers join it" {
+test "a touch is one press if it begins on the button, or stays one finger on the wheel" {
   set_time_limit(120s)
   parts = [".wheel", "#lever", "h1"]
   (first, is_turning) = (each(parts), each(false, true))
@@ -77,9 +77,10 @@ test "a touch is one press if it begins on the wheel or the button, however many
       }
 
       for finger in 1..=fingers { tab.finger_up(finger: finger) }
-      is_press = first != "h1"
+      is_press = first == "#lever" or (first == ".wheel" and fingers == 1)
+      is_left_turning = is_turning and first == "h1"
       expect tab.count(css(".draws li")) == if is_press and is_turning { 1 } else { 0 }
-      expect tab.is_visible("Spin the wheel") == not (is_press or is_turning)
+      expect tab.is_visible("Spin the wheel") == not (is_press or is_left_turning)
     }
   }
 }
@@ -158,4 +159,134 @@ test "swiping up from the turning wheel scrolls the page, and costs no run" {
   expect degrees_a_second(tab) == 0.0
   tab.press("space")
   expect tab.is_visible("Stop!") and tab.texts(css(".score dd")) == ["0"]
+}
+
+fn land_finger(tab: BrowserTab) { tab.finger_down(css(".wheel-box"), 180.0, 250.0) }
+
+fn slide_finger(tab: BrowserTab, right: F64, down: F64) {
+  tab.finger_move(css(".wheel-box"), 180.0 + right, 250.0 + down)
+}
+
+fn stubs(tab: BrowserTab) -> List<Text> { tab.texts(css(".draws .stub")) }
+
+test "a finger stops the wheel dead, and draws that run as it lifts, even if it trembles" {
+  set_time_limit(120s)
+  (ticket, won, tremble) = each((0, "Finches +4", 0.0), (5, "Pikes +9", 5.0))
+  tab = open_game()
+  tab.resize(390, 664)
+  tab.press("space")
+  wait_for_ticket(tab, ticket)
+  held_at = rotation(tab, ".face")
+  land_finger(tab)
+  slide_finger(tab, tremble, tremble)
+  wait(2s)
+  expect rotation(tab, ".face") == held_at and stubs(tab).is_empty()
+  tab.finger_up()
+  expect stubs(tab) == [won]
+  wait_for_award(tab)
+  expect (degrees_a_second(tab) - 66.0).abs() < 0.1 and stubs(tab) == [won]
+}
+
+test "a finger starts a still wheel as it lifts, but works the button as it lands" {
+  set_time_limit(120s)
+  tab = open_game()
+  land_finger(tab)
+  expect degrees_a_second(tab) == 0.0 and tab.is_visible("Spin the wheel")
+  tab.finger_up()
+  expect degrees_a_second(tab) > 0.0 and stubs(tab).is_empty()
+  tab.finger_down(css("#lever"), 60.0, 30.0)
+  expect stubs(tab).size == 1
+}
+
+// These are the ways in which a touch can turn out not to be a tap.
+type Mishap =
+  | swipe(F64, F64)
+  | there_and_back
+  | pinch
+  | second_finger(Text)
+  | incoming_call
+  | key(Text)
+  | looking_away
+  | other_tab
+
+fn befall(tab: BrowserTab, mishap: Mishap) {
+  match mishap {
+    :swipe(right, down) => slide_finger(tab, right, down)
+    :there_and_back => for right in [100.0, 0.0] { slide_finger(tab, right, 0.0) }
+    :pinch => {
+      tab.finger_down(css(".wheel-box"), 220.0, 250.0, finger: 2)
+      tab.finger_move(css(".wheel-box"), 300.0, 250.0, finger: 2)
+      tab.finger_up(finger: 2)
+    }
+    :second_finger(part) => {
+      tab.finger_down(css(part), 60.0, 15.0, finger: 2)
+      tab.finger_up(finger: 2)
+    }
+    :incoming_call => tab.cancel_touch()
+    :key(key) => tab.press(key)
+    :looking_away => {
+      tab.hide()
+      tab.show()
+    }
+    :other_tab => tab.store(:local, "progress", `{"year":1954,"stops":[[]]}`)
+  }
+
+  if mishap is not :incoming_call { tab.finger_up() }
+}
+
+// The page scrolls on the smaller screen, and only downward.
+test "a touch on the wheel that isn't a tap draws nothing, and leaves the wheel still" {
+  set_time_limit(120s)
+  mishaps: List<Mishap> = [
+    :swipe(0.0, -200.0), :swipe(0.0, -30.0), :swipe(0.0, 100.0), :swipe(-100.0, 0.0),
+    :there_and_back, :pinch, :second_finger("#lever"), :second_finger("h1"),
+    :second_finger(".toolbar"), :incoming_call, :key("p"), :key("r"), :looking_away, :other_tab,
+  ]
+  ((width, height), is_turning) = (each((390, 664), (1280, 800)), each(true, false))
+  tab = open_game()
+  tab.resize(width, height)
+  for mishap in mishaps {
+    tab.scroll_by(css("html"), 0.0, -2000.0)
+    if is_turning { tab.press("space") }
+    land_finger(tab)
+    befall(tab, mishap)
+    expect (mishap, stubs(tab).size, degrees_a_second(tab)) == (mishap, 0, 0.0)
+    tab.press("space")
+    expect stubs(tab).is_empty() and degrees_a_second(tab) > 0.0
+    tab.press("p")
+  }
+}
+
+test "a finger does nothing as it lifts if the wheel has moved on under it" {
+  set_time_limit(120s)
+  (earlier, meanwhile) = each((0, 1), (1, 1), (2, 0))
+  tab = open_game()
+  for _ in 0..earlier { tab.press("space") }
+  land_finger(tab)
+  for _ in 0..meanwhile { tab.press("space") }
+
+  // Space acts at once, so two presses have drawn a run.
+  drawn = earlier + meanwhile - 1
+  expect stubs(tab).size == drawn
+  wait_for_award(tab)
+  expect degrees_a_second(tab) > 0.0
+  tab.finger_up()
+  expect stubs(tab).size == drawn and degrees_a_second(tab) > 0.0
+}
+
+test "the mouse acts as its button goes down, and doesn't disturb a finger by moving" {
+  set_time_limit(120s)
+  tab = open_game()
+  tab.point_at(css(".wheel-box"), 100.0, 100.0)
+  tab.pointer_down()
+  expect tab.is_visible("Stop!")
+  tab.pointer_up()
+  land_finger(tab)
+  tab.point_at(css(".wheel-box"), 300.0, 300.0)
+  expect stubs(tab).is_empty()
+  tab.finger_up()
+  expect stubs(tab).size == 1
+  wait_for_award(tab)
+  tab.pointer_down()
+  expect stubs(tab).size == 2
 }
