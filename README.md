@@ -26,7 +26,9 @@ Your game is saved in the browser. Everybody begins in 1953, and gets the same w
 ## The rules
 
 - A draw removes exactly the matching run under the pointer, including across the wheel's seam, and leaves the other tickets in order. The wheel stops dead, with no coasting.
-- A touch is one press, made as its first finger lands, however many fingers join it.
+- The big button, the mouse and Space act at once. A touch on the button is one press, however many fingers join it.
+- A finger that lands on the turning wheel stops it dead, and draws that run when it lifts. If it scrolls instead, or a second finger joins it anywhere, nothing is drawn and the game is paused. A tap starts a still wheel, and a swipe or pinch leaves it still. Moving over 16 pixels is a swipe, even with nothing to scroll, and a pen counts as a finger.
+- So a touch draws at most once, and only the run that was under the pointer as the finger landed. Lifting does nothing if it landed during the count, or if another press, a pause or a restart came in between.
 - For the first second after a fair's last count ends, a click or tap on the newsletter's buttons does nothing. The keyboard works them at once.
 - A restart never wipes a rosette unless you've answered "Start again" for that very result. Once a fair's wheel is empty and it has earned one, even during the last count, R, Restart and "Try this wheel again" first ask "Give back the rosette?". "Keep it" has the focus, and Escape keeps it too. Keys do nothing to the game behind the question, and it closes if another tab changes the game. Any other fair restarts at once.
 - A run scores its length squared.

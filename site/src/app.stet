@@ -34,7 +34,11 @@ task scroll_to_top {
 }
 
 view Page() {
-  <div class="page light" on.keydown={controls.hear_key(event)}>
+  <div
+    class="page light"
+    on.keydown={controls.hear_key(event)}
+    on.pointerdown={stage.hear_pointer(event)}
+  >
     <Scenery fair={game.season.fair()}/>
     <header class="top"><h1>"The " <em>"Suspiciously"</em> " Lucky Family"</h1><Toolbar/></header>
     if game.is_news_out {

@@ -18,6 +18,9 @@ pub var angle: Angle = middle_of(0, @season.raffle.dealt.size)
 pub var is_running = false
 pub var award: Award? = none
 
+// Whether a finger is on the wheel, and everything is still just as it was when that landed.
+pub var is_held = false
+
 pub live raffle = @season.raffle
 pub live is_news_out = @raffle.is_over() and @award is none
 pub live speed = speed_after(@raffle.draws.size, options.is_gentle)
@@ -42,7 +45,12 @@ pub fn press() {
   claim after draw() returned _ { save called }
   claim before save() { is_draw and is_one_draw_on(@season, old @season, stop) }
 
-  if @award is not none or @season.raffle.is_over() { return }
+  // A finger that's still on the wheel has nothing left to do.
+  claim if not is_draw { not @is_held }
+  claim before save() { not @is_held }
+
+  @is_held = false
+  if not is_pressable() { return }
   if not @is_running {
     @is_running = true
     return
@@ -53,20 +61,41 @@ pub fn press() {
   sound.chime(1)
 }
 
+fn is_pressable() -> Bool { @award is none and not @season.raffle.is_over() }
+
+// A finger may be about to scroll, so it only holds the wheel, and presses it by lifting.
+pub fn hold() { @is_held = is_pressable() }
+
+pub fn release() {
+  claim press.calls.size == if old @is_held { 1 } else { 0 }
+  claim before press() { @angle == old @angle and @season == old @season }
+
+  if @is_held { press() }
+}
+
+pub fn cancel_hold() {
+  claim not @is_held and @is_running == (old @is_running and not old @is_held)
+
+  if @is_held { pause() }
+}
+
 fn draw() {
   spec stop = ticket_under(old @angle, old @season.raffle.tickets.size)
   claim is_one_draw_on(@season, old @season, stop)
 
   // The wheel stops dead, and the run that's counted off is the one that was drawn.
   claim @angle == old @angle and @award == Award(old @season.raffle.tickets, old @angle)
-  claim @is_running == not @season.raffle.is_over()
+  claim @is_running == not @season.raffle.is_over() and @is_held == old @is_held
 
   @award = Award(@season.raffle.tickets, @angle)
   @season.draw(pointer())
   @is_running = not @season.raffle.is_over()
 }
 
-pub fn pause() { @is_running = false }
+pub fn pause() {
+  @is_running = false
+  @is_held = false
+}
 
 pub fn restart_fair() {
   @season.restart_fair()
@@ -90,7 +119,7 @@ fn follow_other_tab() {
 }
 
 fn reset_wheel() {
-  @is_running = false
+  pause()
   @award = none
   @angle = middle_of(0, @raffle.dealt.size)
 }
@@ -127,6 +156,9 @@ task animate {
 }
 
 fn advance(milliseconds: F64) {
+  claim if old @is_held { @angle == old @angle }
+
+  if @is_held { return }
   if edit @award is some(award) {
     counted = award.counted()
     award.advance(milliseconds)

@@ -3,6 +3,14 @@ import browser
 import ./game
 import ./wheel_view { Wheel }
 
+// A finger that strays further than this many pixels is swiping, even if there's nothing to scroll.
+const widest_tap = 16.0
+
+data Landing { id: Int, x: F64, y: F64 }
+
+// This is for the latest finger to hold the wheel.
+var landing: Landing? = none
+
 // Timing matters, so a press counts as the pointer goes down, and not when it comes up.
 fn press_with(event: PointerEvent) {
   if event.button == 0 and not is_extra_finger(event) { game.press() }
@@ -13,9 +21,40 @@ fn is_extra_finger(event: PointerEvent) -> Bool {
   event.touch and browser.event_of(event.handle)?.as<browser.PointerEvent>()?.is_primary == false
 }
 
+// A pen scrolls the page just as a finger does.
+fn land_on_wheel(event: PointerEvent) {
+  if not (event.touch or event.pen) {
+    press_with(event)
+  } else if event.button == 0 and not is_extra_finger(event) {
+    @landing = Landing { id: event.id, x: event.client_x, y: event.client_y }
+    game.hold()
+  }
+}
+
+fn follow_finger(event: PointerEvent) {
+  start = @landing else return
+  distance = (event.client_x - start.x).hypot(event.client_y - start.y)
+  if event.id == start.id and distance > widest_tap { game.cancel_hold() }
+}
+
+// The whole page listens, since a second finger may land anywhere.
+pub fn hear_pointer(event: PointerEvent) {
+  if is_extra_finger(event) { game.cancel_hold() }
+}
+
 pub view Stage() {
   <section class="stage" aria-label="The raffle">
-    <div class="wheel-box" on.pointerdown={press_with(event)}><Wheel/></div>
+    // A menu that opened under a long press would cancel it.
+    <div
+      class="wheel-box"
+      on.pointerdown={land_on_wheel(event)}
+      on.pointermove={follow_finger(event)}
+      on.pointerup={if event.id == @landing?.id { game.release() }}
+      on.pointercancel={game.cancel_hold()}
+      on.contextmenu={if game.is_held { event.prevent_default() }}
+    >
+      <Wheel/>
+    </div>
     // A click with no count comes from a keyboard or a screen reader, and had no pointerdown.
     <button
       id="lever"
