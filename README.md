@@ -93,7 +93,7 @@ It's all in site/src, where a file's tests and styles have the same name as it d
 | family, fair, season, progress | The year's fairs, and what's saved |
 | sectors, award | The wheel's geometry, and the animation of a draw |
 | gossip, report | What the village says and prints |
-| game, options, sound | The state, and the sounds |
+| game, options, sound, speaker | The state, and the sounds |
 | The others, from app | The views |
 
 Of Stet's own parts it uses the look, icons, dialog, shortcuts, toasts and extra/data_table.

@@ -9,7 +9,10 @@ import ./progress { Progress }
 import ./raffle { Raffle }
 import ./scenery { Scenery }
 import ./season { Season }
+import ./speaker { Speaker, WebAudio }
 import ./stage { Stage }
+
+with Speaker = WebAudio {}
 
 // No handler or task has a way to draw except by a press, or by playing back a saved game.
 claim never uses Season.draw except [game.press, Progress.replay]

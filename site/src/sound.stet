@@ -1,9 +1,6 @@
 // The clack of the pointer, and a chime for each prize.
-import browser
 import ./options
-
-// A browser allows sound only after a press, so this is made for the first note.
-var audio: AudioContext? = none
+import ./speaker { Speaker }
 
 pub fn clack() { play(190.0, loudness: 0.08, seconds: 0.04) }
 
@@ -15,16 +12,5 @@ pub fn chime(prize: Int) {
 }
 
 fn play(frequency: F64, loudness: F64, seconds: F64) {
-  if not options.has_sound { return }
-  if @audio is none and window.supports("AudioContext") { @audio = AudioContext() }
-  context = @audio else return
-  now = context.current_time
-  tone = OscillatorNode(context, frequency: frequency, type: :triangle)
-  volume = GainNode(context)
-  volume.gain.set_value_at_time(loudness, now)
-  volume.gain.exponential_ramp_to_value_at_time(0.001, now + seconds)
-  tone.connect(volume)
-  volume.connect(context.destination)
-  tone.start(now)
-  tone.stop(now + seconds)
+  if options.has_sound { Speaker.play(frequency, loudness, seconds) }
 }
