@@ -1,4 +1,4 @@
-import test_tabs { open_tab, wait }
+import test_tabs { BrowserTab, css, open_tab, wait }
 import ./player { wait_for_award }
 
 // Like a browser's audio, this keeps its notes waiting while it's suspended.
@@ -41,4 +41,48 @@ test "the next press brings back sound that the browser has suspended" {
   tab.press("space")
   resume_if_asked()
   expect not Speaker.is_suspended
+}
+
+type Press = key(Text) | click(Text) | tap(Text)
+
+const presses: List<Press> = [
+  :key("space"), :key("enter"), :click("#lever"), :click(".wheel"), :tap("#lever"), :tap(".wheel"),
+]
+
+fn press_by(tab: BrowserTab, press: Press) {
+  match press {
+    :key(key) => tab.press_in(css("#lever"), key)
+    :click(part) => tab.click(css(part))
+    :tap(part) => {
+      tab.finger_down(css(part), 60.0, 30.0)
+
+      // A browser needn't count a touch as a reason for sound until the finger lifts.
+      Speaker.was_asked_to_resume = false
+      tab.finger_up()
+    }
+  }
+}
+
+test "any press resumes the sound if it's on, and the notes that were missed stay unheard" {
+  set_time_limit(120s)
+  (has_sound, is_turning) = (each(true, false), each(true, false))
+  tab = open_tab("/")
+  tab.set_frame_rate(10)
+  if not has_sound { tab.click("Sound") }
+  for press in presses {
+    // The audio is suspended early in a count, and misses the rest of it and some clacks.
+    tab.press("r")
+    for _ in 0..2 { tab.press("space") }
+    Speaker.is_suspended = true
+    Speaker.was_asked_to_resume = false
+    wait(2s)
+    if not is_turning { tab.press("p") }
+    expect not Speaker.was_asked_to_resume
+
+    press_by(tab, press)
+    resume_if_asked()
+    expect (press, Speaker.is_suspended) == (press, not has_sound)
+    expect Speaker.heard == if has_sound and is_turning { [392] } else { [] }
+    expect Speaker.waiting.is_empty()
+  }
 }
