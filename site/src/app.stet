@@ -15,7 +15,7 @@ import ./stage { Stage }
 with Speaker = WebAudio {}
 
 // No handler or task has a way to draw except by a press, or by playing back a saved game.
-claim never uses Season.draw except [game.press, Progress.replay]
+claim never uses Season.draw except [game.work_wheel, Progress.replay]
 claim never uses Raffle.draw except [Season.draw, Raffle.played_perfectly]
 
 // No handler or task wipes a rosette unless it has just asked, and been told to.

@@ -30,9 +30,18 @@ pub live layout =
 
 pub fn pointer() -> Int { ticket_under(@angle, @season.raffle.tickets.size) }
 
-// The one control. It starts a still wheel, and stops a turning one just where it was last drawn.
-// A proof can't see into a live value, so this and `draw` read the vars themselves.
+// The one control.
 pub fn press() {
+  claim work_wheel.calls.size == 1
+  claim before work_wheel() { @angle == old @angle and @season == old @season }
+
+  work_wheel()
+  sound.resume()
+}
+
+// Starts a still wheel, and stops a turning one just where it was last drawn.
+// A proof can't see into a live value, so this and `draw` read the vars themselves.
+fn work_wheel() {
   spec is_ready = old @award is none and not old @season.raffle.is_over()
   spec is_draw = is_ready and old @is_running
   spec stop = ticket_under(old @angle, old @season.raffle.tickets.size)

@@ -10,6 +10,10 @@ shared type FakeSpeaker {
 }
 
 FakeSpeaker is Speaker {
+  fn is_running(self) -> Bool { not @is_suspended }
+
+  fn resume(edit self) { @was_asked_to_resume = true }
+
   fn play(edit self, frequency: F64, _loudness: F64, _seconds: F64) {
     hertz = frequency.round().to_int_clamped(0, 20_000)
     if @is_suspended { @waiting.push(hertz) } else { @heard.push(hertz) }

@@ -2,6 +2,10 @@
 import browser
 
 pub port Speaker {
+  is_running() -> Bool
+  resume()
+
+  // If the audio isn't running, the note waits until it is.
   play(frequency: F64, loudness: F64, seconds: F64)
 }
 
@@ -11,9 +15,23 @@ var audio: AudioContext? = none
 pub data WebAudio {}
 
 pub WebAudio is Speaker {
+  fn is_running(self) -> Bool { is_audio_running() }
+
+  fn resume(self) { resume_audio() }
+
   fn play(self, frequency: F64, loudness: F64, seconds: F64) {
     play_note(frequency, loudness, seconds)
   }
+}
+
+fn is_audio_running() -> Bool { @audio is none or @audio?.state == :running }
+
+// A browser that isn't ready may refuse, or never answer, so each press asks afresh.
+action resume_audio() {
+  restart if running
+
+  context = @audio else return
+  await context.resume() catch _ {}
 }
 
 fn play_note(frequency: F64, loudness: F64, seconds: F64) {

@@ -1,6 +1,7 @@
 // The wheel and the button under it. Pressing either one starts or stops the wheel.
 import browser
 import ./game
+import ./sound
 import ./wheel_view { Wheel }
 
 // A finger that strays further than this many pixels is swiping, even if there's nothing to scroll.
@@ -56,12 +57,14 @@ pub view Stage() {
       <Wheel/>
     </div>
     // A click with no count comes from a keyboard or a screen reader, and had no pointerdown.
+    // A browser may not let a finger resume the sound until it lifts.
     <button
       id="lever"
       autofocus
       class.stop={game.is_running}
       aria-disabled={game.award is not none}
       on.pointerdown={press_with(event)}
+      on.pointerup={sound.resume()}
       on.keydown.enter={if event.repeat { event.prevent_default() }}
       on.click={if event.click_count == 0 { game.press() }}
     >
