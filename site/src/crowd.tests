@@ -1,5 +1,5 @@
 import test_tabs { css }
-import ./player { open_game, play }
+import ./player { open_game, open_saved, play }
 
 with test_tabs
 
@@ -23,4 +23,14 @@ test "Colonel Pike counts the Luckhursts' streak" {
   tab = open_game()
   play(tab, [0, 2, 0])
   expect tab.texts(css(".bubble p")) == ["7 in a row? Jolly good luck. Jolly… good… luck."]
+}
+
+// Easter has seven Luckhursts, and May has nine.
+test "Colonel Pike lets a short run pass, and Granny is disappointed in it" {
+  (stops, words) = each(
+    ("[[1,4,6]]", "3 for us, dear. Hardly worth bringing the wheelbarrow."),
+    ("[[0,2,0,0],[12,4,4,1]]", "5 for us, dear. Hardly worth bringing the wheelbarrow."),
+    ("[[0,2,0,0],[1,7,6,4]]", "6 in a row? Jolly good luck. Jolly… good… luck."),
+  )
+  expect open_saved(stops).texts(css(".bubble p")) == [words]
 }
