@@ -6,6 +6,12 @@ import ./season { Mood, Season }
 pub data Remark { speaker: Family, words: Text }
 
 pub fn remark_on(season: Season) -> Remark {
+  // The Colonel never remarks on a draw that took under two thirds of the Luckhursts' tickets.
+  spec held = season.raffle.dealt.count(it => it == :luckhurst)
+  claim if season.raffle.draws.last() is some(last) {
+    if last.family == :luckhurst and result.speaker == :pike { 3 * last.length >= 2 * held }
+  }
+
   (draws, mood) = (season.raffle.draws, season.mood())
   draw = draws.last() else return Remark { speaker: :luckhurst, words: briefing(mood) }
   if draw.family != :luckhurst {
