@@ -1,6 +1,7 @@
 // What the crowd says about the latest draw.
 import ./family { Family }
 import ./raffle { Draw }
+import ./report { has_just_made_news }
 import ./season { Mood, Season }
 
 pub data Remark { speaker: Family, words: Text }
@@ -29,6 +30,13 @@ pub fn remark_on(season: Season) -> Remark {
     return Remark {
       speaker: :luckhurst,
       words: "A small win, to throw them off the scent. Clever.",
+    }
+  }
+
+  if not has_just_made_news(season.raffle) {
+    return Remark {
+      speaker: :luckhurst,
+      words: "{draw.length} for us, dear. Hardly worth bringing the wheelbarrow.",
     }
   }
 
