@@ -1,5 +1,5 @@
-import test_tabs { css }
-import ./player { open_game, play }
+import test_tabs { BoundingBox, css }
+import ./player { christmas_after, open_game, play }
 
 with test_tabs
 
@@ -22,4 +22,23 @@ test "the board lists each draw, and what a slip cost" {
   expect tab.texts(css(".board dd")) == ["25", "66", "42", "13.0"]
   expect tab.is_visible("Suspicion 1%")
   expect (tab.attribute(css(".track div"), "style") else "").contains("width: 1%")
+}
+
+// The frame is 8 pixels thick.
+fn is_framed(part: BoundingBox, board: BoundingBox) -> Bool {
+  board.x + 8.0 <= part.x
+    and part.x + part.width <= board.x + board.width - 8.0
+    and board.y + 8.0 <= part.y
+    and part.y + part.height <= board.y + board.height - 8.0
+}
+
+test "the last figure is inside the frame on a small phone held sideways" {
+  set_time_limit(120s)
+  tab = open_game()
+  tab.resize(480, 320)
+  tab.store(:local, "progress", christmas_after("0,3,0"))
+  expect is_framed(
+    tab.bounding_box(css(".board dl > :last-child")),
+    tab.bounding_box(css(".board")),
+  )
 }
