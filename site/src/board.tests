@@ -42,3 +42,27 @@ test "the last figure is inside the frame on a small phone held sideways" {
     tab.bounding_box(css(".board")),
   )
 }
+
+// The boards have the instructions, the most draws, and the widest figures. The sizes include those
+// on both sides of where the styles change, and the narrowest that puts the board beside the wheel.
+test "on any screen, all that's on the board is inside its frame, and no figures overlap" {
+  set_time_limit(120s)
+  stops = each("", "0,3,0,4,3,0,0,0,0,0,0,0,0,0", "0,0,0,3,8,9,8,12,0")
+  tab = open_game()
+  tab.store(:local, "progress", christmas_after(stops))
+  for width in [320, 321, 360, 420, 480, 568, 639, 640, 667, 831, 832, 1024, 1920] {
+    for height in [320, 480, 1180] {
+      tab.resize(width, height)
+      board = tab.bounding_box(css(".board"))
+      outside = tab.bounding_boxes(css(".board *")).filter(part => not is_framed(part, board))
+      expect (width, height, outside.size) == (width, height, 0)
+      expect board.x + board.width <= F64(width)
+      expect not tab.overflows_horizontally(
+        css(".board, .board :is(h2, p, dt, dd, em, small, .stub)")
+      )
+      figures = tab.bounding_boxes(css(".board :is(dt, dd)"))
+      expect figures.size == 8
+        and figures.all(one => figures.count(other => one.overlaps(other)) == 1)
+    }
+  }
+}
