@@ -37,6 +37,7 @@ Your game is saved in the browser. Everybody begins in 1953, and gets the same w
 - Suspicion adds up the square of the Luckhursts' longest streak at each fair, as a percentage of the most that there could be in a year, rounded down. The parish's mood hardens at 5%, 15%, 30% and 55%, and at 85% the Bishop is told.
 - A streak makes the news if it takes at least two thirds of the Luckhursts' tickets. Colonel Pike remarks on their last draw only if that draw did so. Otherwise Granny says that it was hardly worth bringing the wheelbarrow.
 - With Sound on, any key, click or tap that works the wheel resumes audio that the browser has suspended. The notes that were missed aren't played late.
+- The board's figures and labels stay inside its frame on any screen from 320 pixels each way.
 - A year's wheels never change. A saved game is only its year and where the pointer stopped, so changing a deal would change people's games.
 - When a gap closes, the pointer is left on the line between two tickets. A press in that very frame draws whichever of them the hub names.
 

@@ -14,13 +14,14 @@ header { display: flex; flex-wrap: wrap; align-items: baseline; justify-content:
 h2 { margin: 0; font: bold 1.6rem / 1.1 var(--font-heading) }
 p { margin: 0 }
 header p, dt { color: #bfd3c8; font-size: 0.8rem }
-dl { display: flex; justify-content: space-between; gap: 0.5rem; margin: 0 }
+dl { display: flex; flex-wrap: wrap; justify-content: space-between; gap: 0.5rem; margin: 0 }
+dl > div { flex: 1 1 min-content; max-width: max-content } /* The labels wrap before the row does. */
 dd { margin: 0; font: bold 2.1rem / 1.1 var(--font-heading); font-variant-numeric: lining-nums }
 .score dd, strong { color: var(--gold) }
 .record { min-height: 4.2rem; font-size: 1rem; line-height: 1.4 }
 
 .draws { display: flex; flex-wrap: wrap; gap: 0.35rem; margin: 0; padding: 0; list-style: none }
-.draws li { display: flex; align-items: center; margin: 0; font: bold 0.9rem var(--font-sans) }
+.draws li { display: flex; flex-wrap: wrap; align-items: center; margin: 0; font: bold 0.9rem var(--font-sans) }
 .draws small { padding: 0.15rem 0.35rem; border-radius: 0 4px 4px 0; background: var(--red); color: white }
 
 .stub {
@@ -44,3 +45,5 @@ dd { margin: 0; font: bold 2.1rem / 1.1 var(--font-heading); font-variant-numeri
   dd { font-size: 1.6rem }
   .record { font-size: 0.9rem }
 }
+
+@media (width < 24rem) and (orientation: landscape) { h2 { font-size: 1rem } }

@@ -1,5 +1,5 @@
 import test_tabs { BoundingBox, css }
-import ./player { christmas_after, open_game, play }
+import ./player { christmas_after, open_game, play, saved_game }
 
 with test_tabs
 
@@ -43,13 +43,20 @@ test "the last figure is inside the frame on a small phone held sideways" {
   )
 }
 
-// The boards have the instructions, the most draws, and the widest figures. The sizes include those
-// on both sides of where the styles change, and the narrowest that puts the board beside the wheel.
+// The boards have the longest word in a title, the instructions, the most draws, the widest stub
+// and the widest figures. The sizes include those on both sides of where the styles change, and the
+// narrowest that puts the board beside the wheel.
 test "on any screen, all that's on the board is inside its frame, and no figures overlap" {
   set_time_limit(120s)
-  stops = each("", "0,3,0,4,3,0,0,0,0,0,0,0,0,0", "0,0,0,3,8,9,8,12,0")
+  saved = each(
+    saved_game("[[0,2,4,6],[0,3,3,6,5,8],[]]"),
+    christmas_after(""),
+    christmas_after("0,3,0,4,3,0,0,0,0,0,0,0,0,0"),
+    christmas_after("0,0,0,3,8,9,8,0"),
+    christmas_after("0,0,0,3,8,9,8,12,0"),
+  )
   tab = open_game()
-  tab.store(:local, "progress", christmas_after(stops))
+  tab.store(:local, "progress", saved)
   for width in [320, 321, 360, 420, 480, 568, 639, 640, 667, 831, 832, 1024, 1920] {
     for height in [320, 480, 1180] {
       tab.resize(width, height)
