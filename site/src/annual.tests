@@ -1,24 +1,13 @@
 import json
 import test_tabs { BrowserTab, css, wait }
-import ./player { open_game, wheel_on }
-import ./playing { play_badly, play_to_par }
+import ./player { open_game, open_saved, open_season, wheel_on }
+import ./playing { play_badly, season_after }
 import ./progress { Progress }
 
 with test_tabs
 
 // Opens the page at the end of a year in which only the first fair went badly.
-fn open_at_year_end() -> BrowserTab {
-  var season = Season(1953)
-  play_badly(edit season)
-  for _ in 1..Fair.all.size {
-    season.move_on()
-    play_to_par(edit season)
-  }
-
-  tab = open_game()
-  tab.store(:local, "progress", json.encode(Progress.of(season)))
-  tab
-}
+fn open_at_year_end() -> BrowserTab { open_season(season_after("bPPPP")) }
 
 // The last three wheels have these pars:
 //   LLLLLTTLLLPFPPLLLFFTFFTL              144 + 4 + (1 + 9) + (1 + 16 + 1) = 176
@@ -79,4 +68,52 @@ test "a save that's been edited to the last possible year can still be finished"
   tab.store(:local, "progress", json.encode(Progress.of(season)))
   tab.click("Begin 1953")
   expect tab.is_visible("1953 · fair 1 of 5")
+}
+
+test "a quiet year ends with the donkey, and the diocese's approval" {
+  to_harvest = "[1,4,6,0,0,0],[1,4,7,0,0,0,0,0],[0,2,6,0,0,0,0,0,0],[2,4,14,15,0,0,0,0,0,0,0]"
+  expect open_saved("[{to_harvest}]").texts(css("h2")) == ["Marrow Thought Quite Large"]
+  tab = open_saved("[{to_harvest},[7,8,14,15,0,0,0,0,0,0,0,0]]")
+  expect tab.texts(css("h2")) == ["Donkey Eats Nativity"] and tab.is_visible("Suspicion 14%")
+  expect tab.is_visible("The year's total was 402, against a par of 986.")
+  expect tab.has_text(css(".verdict"), "The diocese has named ours its Most Honest Raffle.")
+}
+
+test "the verdict follows the parish's mood" {
+  set_time_limit(120s)
+  (plays, suspicion, mood, words) = each(
+    (
+      "bbbbb",
+      14,
+      "Eyebrows are raised",
+      "The diocese has named ours its Most Honest Raffle. Granny Luckhurst has taken to her bed.",
+    ),
+    (
+      "Pbbbb",
+      19,
+      "Curtains are twitching",
+      "Nothing has been said, but the Luckhursts now have a pew to themselves, and are given the chipped cups.",
+    ),
+    (
+      "PbbbP",
+      54,
+      "Letters are being written",
+      "A petition of two hundred names was handed to the Parish Clerk, Mrs B. Luckhurst, who has since mislaid it.",
+    ),
+    (
+      "bPbPP",
+      82,
+      "An inquiry is sitting",
+      "The inquiry could not agree, and resolved to settle the matter by drawing lots. The Luckhursts were cleared.",
+    ),
+    (
+      "PPbPP",
+      86,
+      "The Bishop has been told",
+      "The Bishop came in person to put a stop to it, and was persuaded to spin for it. The Luckhursts move into the palace on Tuesday.",
+    ),
+  )
+  tab = open_season(season_after(plays))
+  expect tab.is_visible("Suspicion {suspicion}%") and tab.is_visible(mood)
+  expect tab.texts(css(".verdict :is(h3, p)"))[..2] == ["The verdict on 1953", words]
 }

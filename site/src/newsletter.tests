@@ -1,5 +1,8 @@
 import test_tabs { css, wait }
-import ./player { christmas_after, draw_last_run, open_game, open_saved, play, wheel_on }
+import ./player {
+  christmas_after, draw_last_run, open_game, open_saved, open_season, play, wheel_on,
+}
+import ./playing { season_after }
 
 with test_tabs
 
@@ -110,4 +113,88 @@ test "the keyboard works the newsletter's buttons at once" {
   draw_last_run(tab)
   tab.press_in("On to the May Fair", each("space", "enter"))
   expect tab.is_visible("1953 · fair 2 of 5")
+}
+
+test "each fair has its own quiet headline and letter" {
+  set_time_limit(120s)
+  (plays, month, headline, letter) = each(
+    (
+      "b",
+      "April",
+      "Raffle Passes Without Incident",
+      "Might whoever works the wheel let the other families go first? It is only manners.",
+    ),
+    (
+      "Pb",
+      "May",
+      "Maypole Untangled at Last",
+      "A perfectly fair raffle. I have never been so let down.",
+    ),
+    (
+      "bbb",
+      "June",
+      "Wasp Enters Tea Tent",
+      "I had brought the large wheelbarrow. I need not have troubled.",
+    ),
+    (
+      "PPPb",
+      "September",
+      "Marrow Thought Quite Large",
+      "I am revising my will, for reasons that one reader will understand.",
+    ),
+    (
+      "bPbbb",
+      "December",
+      "Donkey Eats Nativity",
+      "A merry Christmas to all, bar one. The van was not refundable.",
+    ),
+  )
+  tab = open_season(season_after(plays))
+  expect tab.texts(css(".dateline, h2")) == ["Much Fiddling · {month} 1953 · Twopence", headline]
+  expect tab.texts(css(".letter > *")) == ["“{letter}”", "Granny Luckhurst"]
+  expect tab.has_text(css(".account"), ". It all looked, on this occasion, very much like chance.")
+}
+
+test "each streak in a year has its own story and letter" {
+  set_time_limit(120s)
+  (plays, headline, comment, letter, signed) = each(
+    (
+      "bP",
+      "Local Family Has Lovely Afternoon",
+      "We are sure that it could not have happened to nicer people, and that it will not happen again.",
+      "How heartening to see a neighbour do well. And how clever of them to have brought a wheelbarrow.",
+      "Mrs Bramley, Orchard End",
+    ),
+    (
+      "PbP",
+      "Luckhursts Fortunate Again",
+      "The Vicar reminds us that lightning does strike twice, as the Steeple Fund can attest.",
+      "I make no accusation. I merely observe that Granny Luckhurst began her speech of thanks before the wheel had stopped.",
+      "Mr Tolley, Tower Captain",
+    ),
+    (
+      "PPP",
+      "Third “Coincidence” Noted",
+      "The wheel has been inspected by an independent carpenter, a Mr D. Luckhurst, who could find nothing wrong with it.",
+      "I set Class Four to work out the odds. We have run out of blackboard, and one of the boys is crying.",
+      "Miss Finch, The Schoolhouse",
+    ),
+    (
+      "PbPPP",
+      "Oh, Come Now",
+      "Our solicitor advises that the word we are looking for is “lucky”. The wheel is helping Constable Dunn with his inquiries.",
+      "I watched the whole affair from inside a hedge, and saw nothing amiss. That is how good they are.",
+      "Col. Pike (retd), The Hedge",
+    ),
+    (
+      "PPPPP",
+      "They Have Done It Again",
+      "The Editor has resigned. The post was raffled, and we wish young Kevin Luckhurst every success in it.",
+      "I have examined the evidence, and it is either a felony or a miracle. Kindly save me two tickets for Easter, in the name of Luckhurst.",
+      "The Bishop",
+    ),
+  )
+  tab = open_season(season_after(plays))
+  expect tab.texts(css("h2")) == [headline] and tab.has_text(css(".account"), ". {comment}")
+  expect tab.texts(css(".letter > *")) == ["“{letter}”", signed]
 }

@@ -29,6 +29,12 @@ pub fn open_saved(stops: Str) -> BrowserTab {
   tab
 }
 
+pub fn open_season(season: Season) -> BrowserTab {
+  tab = open_game()
+  tab.store(:local, "progress", json.encode(Progress.of(season)))
+  tab
+}
+
 // Opens the page at the start of one of 1953's fairs. It has too few frames for `play`, which could
 // miss a narrow ticket, so use `stop_on`.
 pub fn open_at(fair: Fair) -> BrowserTab {

@@ -1,4 +1,4 @@
-import ./playing { play_badly, play_to_par }
+import ./playing { play_badly, play_to_par, season_after }
 
 fn headlines(plays_well: [Bool]) -> List<Text> {
   var season = Season(1953), printed = List<Text>()
@@ -31,4 +31,16 @@ test "the account names one prize for each ticket in the streak" {
 
   // Runs of 2, 2 and 3 make 17, where par has 49.
   expect audit_of(season.raffle) == "32 short of par, which slipped out of reach at draw 1."
+}
+
+// annual.tests reads back the other moods' verdicts, which 1953 can end in.
+expect verdict(:calm) == verdict(:curious)
+
+test "the prizes get grander all the way to the longest streak" {
+  expect account_of(season_after("bbbbP")).ends_with(
+    "took 18 at one go, namely a jar of chutney, a sponge cake, a bottle of sherry, the ham, "
+      + "the other ham, a live goose, the tea urn, the trestle table, the Vicar's bicycle, "
+      + "the maypole, a pew, the marquee, the cricket pavilion, the duck pond, the ducks, "
+      + "the tenor bell, the vicarage and the raffle wheel."
+  )
 }
