@@ -1,5 +1,6 @@
-import test_tabs { css }
-import ./player { open_game, open_saved, play }
+import test_tabs { BrowserTab, css }
+import ./player { open_game, open_saved, open_season, play }
+import ./playing { season_after }
 
 with test_tabs
 
@@ -33,4 +34,39 @@ test "Colonel Pike lets a short run pass, and Granny is disappointed in it" {
     ("[[0,2,0,0],[1,7,6,4]]", "6 in a row? Jolly good luck. Jolly… good… luck."),
   )
   expect open_saved(stops).texts(css(".bubble p")) == [words]
+}
+
+// The bubble's tail points at one of the five villagers.
+fn expect_remark(tab: BrowserTab, speaker: Str, words: Str) {
+  expect tab.texts(css(".bubble p")) == [words]
+  place = tab.texts(css(".crowd b")).find(speaker) else panic("no such family")
+  expect (tab.attribute(css(".tail"), "style") else "").contains("left: {10 + 20 * place}%")
+}
+
+test "the other families are glad at 5% suspicion, and wary at 15%" {
+  (stops, suspicion, words) = each(
+    ("[[0,2,0,0],[0]]", 5, "3 prizes for the Tolleys. Isn't that the jam we donated?"),
+    (
+      "[[0,2,0,0],[0,3,3,0,0,0],[5]]",
+      15,
+      "2 prizes for the Tolleys. Did that old woman just wink?",
+    ),
+  )
+  tab = open_saved(stops)
+  expect tab.is_visible("Suspicion {suspicion}%")
+  expect_remark(tab, "Tolleys", words)
+}
+
+test "Granny's briefing follows the parish's mood" {
+  set_time_limit(120s)
+  (plays, words) = each(
+    ("b", "Ours are the gold ones, dear. Save them for last, and act natural."),
+    ("P", "If one family is on both sides of another, take the middle first."),
+    ("PP", "Smile and wave, dear. The Colonel has brought his binoculars."),
+    ("PPP", "Let them write their letters. My nephew is the postman."),
+    ("PPPP", "If anybody asks, we have never met. I've hired a van."),
+  )
+  var season = season_after(plays)
+  season.move_on()
+  expect_remark(open_season(season), "Luckhursts", words)
 }

@@ -1,3 +1,7 @@
+import ./par { best_stop }
+import ./playing { play_badly, season_after }
+import ./wheel { run_at }
+
 // This is enough to finish Easter, and usually May.
 type Picks = List<u8> where it.size <= 16
 
@@ -23,4 +27,82 @@ test "the Luckhursts' last draw rouses the Colonel just if it took two thirds" (
       expect remark.words == "{won} for us, dear. Hardly worth bringing the wheelbarrow."
     }
   }
+}
+
+test "the Colonel's outburst follows the parish's mood" {
+  set_time_limit(120s)
+
+  // Five of Easter's seven leave the parish calm, and each clean sweep moves it on.
+  (plays, words) = each(
+    ("", "5 in a row? Well, it has to be somebody."),
+    ("P", "7 in a row? Jolly good luck. Jolly… good… luck."),
+    ("PP", "9 in a row? I should like a look underneath that wheel."),
+    ("PPP", "12 in a row? Marjorie, fetch my good writing paper."),
+    ("PPPP", "15 in a row? Nobody is to leave this field!"),
+    ("PPPPP", "18 in a row? Get me the Bishop!"),
+  )
+  var season = season_after(plays)
+  if plays.is_empty() {
+    for stop in [0, 5, 0] { season.draw(stop) }
+  }
+
+  expect remark_on(season) == Remark { speaker: :pike, words }
+}
+
+// The remarks are written out again, so that the lists can't change places.
+test "the other families are glad below 15% suspicion, and wary from there on" {
+  set_time_limit(120s)
+  glad = [
+    "And we never win anything!",
+    "Ooh, bath salts.",
+    "Isn't that the jam we donated?",
+    "What a beautifully run raffle.",
+    "One can't have too many tea cosies.",
+  ]
+  wary = [
+    "Why do I feel we're being got rid of?",
+    "Bath salts. Always the bath salts.",
+    "Funny how we always come up early.",
+    "Did that old woman just wink?",
+    "And yet the ham is still on the table.",
+  ]
+
+  // These years pass through every mood, and the first ends at 14%.
+  var season = Season(1953)
+  is_sweeping = each(false, true)
+  for fair in 0..5 {
+    season.move_on()
+    while not season.raffle.is_over() {
+      season.draw(next_stop(season.raffle.tickets, is_sweeping))
+      draw = season.raffle.draws.last() else panic("there's just been one")
+      if draw.family == :luckhurst { continue }
+
+      turn = (fair + season.raffle.draws.size) % 5
+      prizes = if draw.length == 1 { "1 prize" } else { "{draw.length} prizes" }
+      remark = if season.suspicion() < 15 { glad[turn] } else { wary[turn] }
+      expect remark_on(season)
+        == Remark { speaker: draw.family, words: "{prizes} for the {draw.family.plural}. {remark}" }
+    }
+  }
+}
+
+// Takes the Luckhursts at once, or else as soon as they're all in one run.
+fn next_stop(tickets: [Family], is_sweeping: Bool) -> Int {
+  ours = tickets.find(:luckhurst) else return 0
+  is_joined = run_at(tickets, ours).length == tickets.count(it => it == :luckhurst)
+  if is_sweeping and not is_joined { best_stop(tickets) } else { ours }
+}
+
+test "Granny scolds an early win, unless it cost nothing" {
+  var season = Season(1977)
+  season.draw(season.raffle.tickets.find(:luckhurst) else 0)
+  expect remark_on(season)
+    == Remark { speaker: :luckhurst, words: "Not us, dear. Not yet. Clear the others first." }
+
+  // Such a win is rare, but this May has one.
+  play_badly(edit season)
+  season.move_on()
+  for stop in [14, 9, 7] { season.draw(stop) }
+  expect remark_on(season)
+    == Remark { speaker: :luckhurst, words: "A small win, to throw them off the scent. Clever." }
 }
