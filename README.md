@@ -8,15 +8,6 @@ It's a page of HTML and SVG, written in Stet. Stet's pages are experimental, and
     stet test           # runs the tests, some of which need Chromium
     stet prove          # proves the claims
 
-## Questions for the owner
-
-The brief doesn't settle these.
-
-1. **Should a finished fair be harder to lose?** R, Restart and "Try this wheel again" wipe it at once, even a first prize, and beginning a new year wipes the old one. On a short phone the newsletter's buttons appear where the big button was, so one tap too many can press one. The page could ask first, or keep the best result.
-2. **Should a swipe on a turning wheel draw?** It does, because a press counts as the finger lands, so scrolling or pinching from there costs a run. The wheel could wait for the finger to lift, or only the button could take a touch.
-3. **Should the page say when a save is damaged?** It plays back what it can, or begins 1953, without a word, and the next draw saves over it.
-4. **Are the speeds, and the limits for rosettes, news and moods, the right ones?** They're in the rules below. A limit has to be changed there, in the code and in its claim.
-
 ## How to play
 
 Press Space, the wheel or the big button to spin, and again to draw. P pauses, R restarts the fair, and ? opens the help. **Slow** halves the speed, and **Tips** marks a best run to draw next. Neither affects your score.
@@ -39,6 +30,9 @@ Your game is saved in the browser. Everybody begins in 1953, and gets the same w
 - With Sound on, any key, click or tap that works the wheel resumes audio that the browser has suspended. The notes that were missed aren't played late.
 - The board's figures and labels stay inside its frame on any screen from 320 pixels each way.
 - A year's wheels never change. A saved game is only its year and where the pointer stopped, so changing a deal would change people's games.
+- The limits for rosettes, news and moods are each written here, in the code and in a claim, so one has to be changed in all three.
+- A damaged save is played back as far as it makes sense, or else begins 1953, without a word. The next draw saves over it.
+- Beginning a new year replaces the old one, without asking.
 - When a gap closes, the pointer is left on the line between two tickets. A press in that very frame draws whichever of them the hub names.
 
 ## What's proved
@@ -54,7 +48,13 @@ These hold for every wheel and every game, in the functions that make the rules.
 - On a still wheel, it only starts the wheel. During the count, or once the wheel is empty, it draws nothing.
 - Nothing else on the page draws from your wheel, except playing back a saved game.
 
-These three rest on Stet's model of a page, which is experimental. They start from a press and an angle. That the wheel is painted at that angle is only tested, and so is what counts as a press: one key, click or touch, and nothing else.
+**A finger on the wheel**
+- While it holds the wheel, no frame turns it, and lifting is one press at that angle. Once there has been a press, or the hold has been cancelled, lifting does nothing. Cancelling a hold pauses the game.
+
+**A restart**
+- Nothing on the page restarts a fair that has a rosette unless it has asked about that very game, and the answer was yes. The question's words and buttons are only tested, and so is that a yes does restart it.
+
+The claims on a press, a finger and a restart rest on Stet's model of a page, which is experimental. They start from a press and an angle. That the wheel is painted at that angle is only tested. So is what counts as a press, a hold, a swipe or a pinch, and that a pause or a restart ends a hold.
 
 **Par**
 - No order of draws beats par, and some order makes it.
@@ -64,6 +64,7 @@ These three rest on Stet's model of a page, which is experimental. They start fr
 **The year**
 - Each fair is played on the wheel that's dealt for it in that year, and can't be left until that wheel is empty. A restart puts back just this fair's tickets. What's dealt is only tested.
 - Rosettes, suspicion, the parish's mood and whether a streak makes the news follow the rules above, right up to their limits.
+- Colonel Pike never remarks on a draw that took under two thirds of the Luckhursts' tickets. That he does speak of a longer one is only tested.
 - Playing back a game's year and stops gives that very game, with the same wheels, draws and scores. That's within one version of the page. Writing them to the browser and reading them back are only tested.
 
 **Speed**
@@ -75,11 +76,13 @@ These three rest on Stet's model of a page, which is experimental. They start fr
 - The wheel's real speed, after each of the largest wheel's draws, with and without Slow.
 - That following the star makes par, on each of 1953's wheels.
 - Dealing. The wheels of the first thousand years are pinned, and so is the meaning of one saved game.
-- That the scoreboard, the crowd and the newsletter show the right figures, and the choice of headline. Some of the gossip, quiet headlines and verdicts are never read back.
+- That the scoreboard, the crowd and the newsletter show the right figures, and the choice of words. Every remark, headline, letter and verdict is read back.
+- The newsletter's first second, and the question's focus, keys and closing.
+- That a press resumes suspended sound, with a stand-in for the browser's audio.
 - Saving, reloading, damaged saves, two tabs at once, a tab that has been asleep, held keys, several fingers at once, and where the toolbar leaves the focus.
-- That the wheel and its button are in view, and stay put, on screens from 320 pixels each way.
+- That the wheel and its button are in view and stay put, and that the board's contents are inside its frame, on screens from 320 pixels each way.
 
-The sound is only checked to play without errors. Nobody has listened to it.
+The browser's own audio is only checked to play without errors, and nobody has listened to it. No test has a pen, a long press's menu, or a swipe that the browser doesn't cancel by itself.
 
 ## What's checked as it runs
 
