@@ -227,3 +227,15 @@ test "a restart doesn't wipe a rosette that this tab hasn't heard of" {
   expect tab.stored(:local, "progress") == saved_game("[[0,2,0,0]]")
   expect tab.texts(css(".result p")) == ["66 against a par of 66"]
 }
+
+test "a rosette that couldn't be saved is still asked about, and can be given back" {
+  tab = open_saved("[[0,2,0]]")
+  tab.set_storage_full(true)
+  play(tab, [0])
+  tab.press("r")
+  tab.click("Keep it")
+  expect tab.texts(css(".result p")) == ["66 against a par of 66"]
+  tab.press("r")
+  tab.click("Start again")
+  expect wheel_on(tab) == full_wheel
+}
