@@ -10,7 +10,7 @@ It's a page of HTML and SVG, written in Stet. Stet's pages are experimental, and
 
 ## How to play
 
-Press Space, the wheel or the big button to spin, and again to draw. P pauses, R restarts the fair, and ? opens the help. **Slow** halves the speed, and **Tips** marks a best run to draw next. Neither affects your score.
+Press Space, the wheel or the big button to spin, and again to draw. P pauses, R restarts the fair, and ? opens the help. **Slow** halves the speed, and **Tips** marks a best run to draw next. Neither affects your score. **Constable** swaps to a second game on the same wheels, in which the Luckhursts can be caught.
 
 Your game is saved in the browser. Everybody begins in 1953, and gets the same wheels in the same year, so results can be compared.
 
@@ -28,12 +28,24 @@ Your game is saved in the browser. Everybody begins in 1953, and gets the same w
 - Suspicion adds up the square of the Luckhursts' longest streak at each fair, as a percentage of the most that there could be in a year, rounded down. The parish's mood hardens at 5%, 15%, 30% and 55%, and at 85% the Bishop is told.
 - A streak makes the news if it takes at least two thirds of the Luckhursts' tickets. Colonel Pike remarks on their last draw only if that draw did so. Otherwise Granny says that it was hardly worth bringing the wheelbarrow.
 - With Sound on, any key, click or tap that works the wheel resumes audio that the browser has suspended. The notes that were missed aren't played late.
-- The board's figures and labels stay inside its frame on any screen from 320 pixels each way.
+- On any screen from 320 pixels each way, the board's figures and labels stay inside its frame, the toolbar fits, and the families' names don't overlap.
 - A year's wheels never change. A saved game is only its year and where the pointer stopped, so changing a deal would change people's games.
 - The limits for rosettes, news and moods are each written here, in the code and in a claim, so one has to be changed in all three.
 - A damaged save is played back as far as it makes sense, or else begins 1953, without a word. The next draw saves over it.
 - Beginning a new year replaces the old one, without asking.
 - When a gap closes, the pointer is left on the line between two tickets. A press in that very frame draws whichever of them the hub names.
+
+## With the Constable watching
+
+The watched game plays by the rules above, except for these.
+
+- **The switch** is off at first, and is remembered and shared between tabs. Each game has its own year, fairs and save, and nothing that's done in one changes the other. Switching pauses, draws nothing and loses nothing, even during a count.
+- **The limit** is the longest Luckhurst run that wouldn't make the news: 4, 5, 7, 9 and 11 tickets at the five fairs. If a wheel is dealt with a longer one, the longest sets its limit. Other families have none. His sign is in view whenever the wheel is, and covers no ticket.
+- **He stops a raffle** exactly when a draw leaves a Luckhurst run over the limit, across the seam or not. That draw removes its run and scores as ever, and nothing more is drawn, even by playing back a save. Until then there's always a way to finish without being stopped, and nothing warns you of the other ways.
+- After the count, the still wheel stays for two seconds with that run marked, while he says how long it is. Presses do nothing, though a restart works. Then the newsletter comes, with its usual first second. Reloading or switching back goes straight to it.
+- **A stopped fair** has no rosette, and counts 0 in the newsletter and the year's total. It adds to suspicion as if the Luckhursts had won with every ticket at once, but its streak in the annual report is what they really won. You can go on from it, or restart it without a question, which takes that suspicion away.
+- **Par** is the most that the wheel can score without being stopped. Rosettes, "Still possible", costs, Tips and "One way to make par" all go by it. The draw that gets you caught costs all that was still possible, which falls to 0.
+- **The words** are this game's own. They treat getting past him as a triumph, whatever the score, and never say to save the Luckhursts for last. The verdict goes by how many fairs he stopped, and says so. The annual report and the copied results mark those fairs, and say that he was watching.
 
 ## What's proved
 
