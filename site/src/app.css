@@ -20,7 +20,12 @@ h1 em { color: var(--red) }
   column-gap: 2rem;
 }
 
-@media (width < 52rem) and (orientation: portrait) {
+/* Half of this screen is too narrow for the five families' names. */
+@media (24rem <= width < 40rem) and (orientation: landscape) {
+  .fairground { grid-template: "stage board" auto "crowd crowd" 1fr / minmax(0, 1fr) minmax(0, 46%) }
+}
+
+@media (width < 24rem) or ((width < 52rem) and (orientation: portrait)) {
   .fairground { grid-template: "stage" auto "board" auto "crowd" 1fr / minmax(0, 1fr); row-gap: 1.1rem }
 }
 

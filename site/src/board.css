@@ -45,5 +45,3 @@ dd { margin: 0; font: bold 2.1rem / 1.1 var(--font-heading); font-variant-numeri
   dd { font-size: 1.6rem }
   .record { font-size: 0.9rem }
 }
-
-@media (width < 24rem) and (orientation: landscape) { h2 { font-size: 1rem } }

@@ -57,7 +57,7 @@ test "on any screen, all that's on the board is inside its frame, and no figures
   )
   tab = open_game()
   tab.store(:local, "progress", saved)
-  for width in [320, 321, 360, 420, 480, 568, 639, 640, 667, 831, 832, 1024, 1920] {
+  for width in [320, 321, 360, 384, 420, 480, 568, 639, 640, 667, 831, 832, 1024, 1920] {
     for height in [320, 480, 1180] {
       tab.resize(width, height)
       board = tab.bounding_box(css(".board"))

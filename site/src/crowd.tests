@@ -70,3 +70,19 @@ test "Granny's briefing follows the parish's mood" {
   season.move_on()
   expect_remark(open_season(season), "Luckhursts", words)
 }
+
+// The sizes include those on both sides of where the styles change.
+test "on any screen, the families' names can be read, and don't overlap" {
+  set_time_limit(120s)
+  tab = open_game()
+  for width in [320, 321, 383, 384, 390, 480, 568, 639, 640, 667, 831, 832, 1280] {
+    for height in [320, 480, 664, 1180] {
+      tab.resize(width, height)
+      labels = tab.bounding_boxes(css(".crowd :is(b, small)"))
+      crowded = labels.filter(one => labels.count(other => one.overlaps(other)) > 1)
+      expect (width, height, labels.size, crowded.size) == (width, height, 10, 0)
+      expect labels.all(it => 0.0 <= it.x and it.x + it.width <= F64(width) and it.height >= 12.0)
+      expect not tab.overflows_horizontally(css(".crowd :is(ul, li, b)"))
+    }
+  }
+}

@@ -33,6 +33,9 @@ kbd { border: 1px solid; background: none; color: inherit; font-size: 0.75rem }
 
 @media (hover: none) or (width < 40rem) { kbd { display: none } }
 
+/* The crowd is underneath here, so the wheel keeps to the top of the board. */
+@media (width < 40rem) and (orientation: landscape) { .stage { top: 0; align-self: start } }
+
 @media (height < 30rem) { #lever { height: 2.6rem; font-size: 1.2rem } }
 
 /* The header is one row here, which leaves more of the height for the wheel. */
