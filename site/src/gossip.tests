@@ -90,7 +90,7 @@ test "the other families are glad below 15% suspicion, and wary from there on" {
 fn next_stop(tickets: [Family], is_sweeping: Bool) -> Int {
   ours = tickets.find(:luckhurst) else return 0
   is_joined = run_at(tickets, ours).length == tickets.count(it => it == :luckhurst)
-  if is_sweeping and not is_joined { best_stop(tickets) } else { ours }
+  if is_sweeping and not is_joined { best_stop(tickets, none) } else { ours }
 }
 
 test "Granny scolds an early win, unless it cost nothing" {

@@ -3,7 +3,9 @@ import ./par { best_stop }
 import ./season { Season }
 
 pub fn play_to_par(edit season: Season) {
-  while not season.raffle.is_over() { season.draw(best_stop(season.raffle.tickets)) }
+  while not season.raffle.is_over() {
+    season.draw(best_stop(season.raffle.tickets, season.raffle.limit))
+  }
 }
 
 // Draws each of the Luckhursts' runs before anything has joined them up.

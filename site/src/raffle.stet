@@ -1,5 +1,6 @@
-// One raffle, from the full wheel to the last draw.
+// One raffle, from the full wheel to the last draw, or until the Constable stops it.
 import ./family { Family }
+import ./limit { breaks_limit, is_over_limit, limit_for }
 import ./par { best_from, best_score, best_stop, no_stop_beats_best, par_of }
 import ./wheel { after_draw, left_by_draw, points_for }
 
@@ -19,57 +20,75 @@ pub spec fn left_by_stops(dealt: [Family], stops: [Int]) -> [Family] {
 
 pub spec fn stops_of(draws: [Draw]) -> [Int] { draws.map(draw => draw.pointer) }
 
-// Whether a draw says just what happens when this wheel stops at its pointer.
-pub spec fn is_true_record(draw: Draw, tickets: [Family]) -> Bool {
-  0 <= draw.pointer < tickets.size
-    and draw.family == tickets[draw.pointer]
-    and draw.length == tickets.size - left_by_draw(tickets, draw.pointer).size
-    and draw.cost == best_score(tickets) - best_from(tickets, draw.pointer)
+// Whether a draw says just what happens when this wheel stops at its pointer. Being caught also
+// costs what had been scored until then.
+pub spec fn is_true_record(draw: Draw, tickets: [Family], limit: Size?, scored: Int) -> Bool {
+  if not (0 <= draw.pointer < tickets.size) { return false }
+  left = left_by_draw(tickets, draw.pointer)
+  forfeit = if is_over_limit(left, limit) { scored } else { 0 }
+  draw.family == tickets[draw.pointer]
+    and draw.length == tickets.size - left.size
+    and draw.cost == best_score(tickets, limit) - best_from(tickets, limit, draw.pointer) + forfeit
 }
 
 pub type Raffle {
   pub readonly dealt: List<Family>,
+  pub readonly limit: Size?,
   pub readonly par: Int,
   pub readonly tickets: List<Family>,
   pub readonly draws: List<Draw> = [],
   pub readonly score: Int = 0,
   pub readonly still_possible: Int,
+  pub readonly is_stopped: Bool = false,
 }
-  claim @par == best_score(@dealt)
+  claim @limit is none or @limit == limit_for(@dealt)
+  claim @par == best_score(@dealt, @limit)
   claim @score == @draws.sum(draw => draw.length * draw.length)
-  claim @still_possible == @score + best_score(@tickets)
+  claim @still_possible == if @is_stopped { 0 } else { @score + best_score(@tickets, @limit) }
   claim @still_possible == @par - @draws.sum(draw => draw.cost)
-  claim @score <= @still_possible <= @par
+  claim @is_stopped or @score <= @still_possible <= @par
   // There's one prize for each ticket that has left the wheel.
   claim @draws.sum(draw => draw.length) + @tickets.size == @dealt.size
   // The wheel, and all that's recorded of each draw, follow from the deal and the pointer's stops.
   claim @tickets == left_by_stops(@dealt, stops_of(@draws))
   claim every index, draw in @draws {
-    is_true_record(draw, left_by_stops(@dealt, stops_of(@draws)[..index]))
+    scored = @draws[..index].sum(it => it.length * it.length)
+    is_true_record(draw, left_by_stops(@dealt, stops_of(@draws)[..index]), @limit, scored)
+  }
+  // He stops it exactly when a draw leaves a run over the limit, and nothing's drawn after that.
+  claim @is_stopped == is_over_limit(@tickets, @limit)
+  claim not is_over_limit(@dealt, @limit)
+  claim every index in 0..@draws.size {
+    not is_over_limit(left_by_stops(@dealt, stops_of(@draws)[..index]), @limit)
   }
 
-pub fn Raffle.new(take tickets: List<Family>) -> Raffle {
+pub fn Raffle.new(take tickets: List<Family>, is_watched: Bool = false) -> Raffle {
   claim result.dealt == tickets and result.tickets == tickets and result.draws.is_empty()
+  claim result.is_watched() == is_watched
 
-  par = par_of(tickets)
-  Raffle { dealt: tickets, par, tickets, still_possible: par }
+  limit = if is_watched { some(limit_for(tickets)) } else { none }
+  par = par_of(tickets, limit)
+  Raffle { dealt: tickets, limit, par, tickets, still_possible: par }
 }
 
+pub fn Raffle.is_watched(self) -> Bool { @limit is not none }
+
 pub fn Raffle.draw(edit self, pointer: Int) {
-  require 0 <= pointer < @tickets.size
+  require 0 <= pointer < @tickets.size and not @is_stopped
   spec won = old @tickets.size - left_by_draw(old @tickets, pointer).size
   claim @tickets == left_by_draw(old @tickets, pointer) and @dealt == old @dealt
   claim @score == old @score + won * won
   claim @draws.size == old @draws.size + 1 and @draws[..old @draws.size] == old @draws
   claim @draws.last() is some(last) and last.family == old @tickets[pointer] and last.length == won
-  claim stops_of(@draws) == stops_of(old @draws) + [pointer]
+  claim stops_of(@draws) == stops_of(old @draws) + [pointer] and @limit == old @limit
 
-  proof no_stop_beats_best(@tickets, pointer, @tickets.size)
+  proof no_stop_beats_best(@tickets, @limit, pointer, @tickets.size)
   family = @tickets[pointer]
   left = after_draw(@tickets, pointer)
   length = @tickets.size - left.size
   @score += points_for(length)
-  still_possible = @score + par_of(left)
+  @is_stopped = breaks_limit(left, @limit)
+  still_possible = if @is_stopped { 0 } else { @score + par_of(left, @limit) }
   @draws.push(Draw { pointer, family, length, cost: @still_possible - still_possible })
   @still_possible = still_possible
   @tickets = left
@@ -78,10 +97,18 @@ pub fn Raffle.draw(edit self, pointer: Int) {
 // This is why a saved game needs only the stops.
 pub proof fn stops_decide_the_raffle(one: Raffle, other: Raffle) {
   require one.dealt == other.dealt and stops_of(one.draws) == stops_of(other.draws)
+  require one.is_watched() == other.is_watched()
   claim one == other
 }
 
-pub fn Raffle.is_over(self) -> Bool { @tickets.is_empty() }
+pub fn Raffle.is_over(self) -> Bool { @tickets.is_empty() or @is_stopped }
+
+// What the raffle counts for in the year.
+pub fn Raffle.final_score(self) -> Int {
+  claim 0 <= result <= @par
+
+  if @is_stopped { 0 } else { @score }
+}
 
 // The most prizes that the Luckhursts have won in a single draw.
 pub fn Raffle.streak(self) -> Int {
@@ -93,13 +120,15 @@ pub fn Raffle.streak(self) -> Int {
 
 // Returns the same wheel, played to par.
 pub fn Raffle.played_perfectly(self) -> Raffle {
-  claim result.dealt == @dealt and result.is_over() and result.score == @par
+  claim result.dealt == @dealt and result.tickets.is_empty() and result.score == @par
+  claim result.limit == @limit and not result.is_stopped
 
-  var perfect = Raffle(@dealt)
+  var perfect = Raffle(@dealt, is_watched: @is_watched())
   while not perfect.is_over() {
     invariant perfect.dealt == @dealt and perfect.still_possible == @par
+    invariant perfect.limit == @limit and not perfect.is_stopped
 
-    perfect.draw(best_stop(perfect.tickets))
+    perfect.draw(best_stop(perfect.tickets, @limit))
   }
 
   perfect
@@ -117,7 +146,8 @@ pub fn Raffle.rosette(self) -> Rosette? {
   claim (result == :first) == (@tickets.is_empty() and @score == @par)
   claim (result == :second) == (@tickets.is_empty() and 90 * @par <= 100 * @score < 100 * @par)
   claim (result == :third) == (@tickets.is_empty() and 65 * @par <= 100 * @score < 90 * @par)
+  claim if @is_stopped { result is none }
 
-  if not @is_over() { return none }
+  if not @tickets.is_empty() { return none }
   Rosette.all.first_where(rosette => @score * 100 >= @par * rosette.percent)
 }

@@ -30,7 +30,7 @@ pub view Wheel() {
       }
       for index, sector in game.layout key index { <Ticket sector={sector}/> }
       if options.shows_tips and game.award is none and not game.raffle.is_over() {
-        <Tip tickets={game.raffle.tickets}/>
+        <Tip tickets={game.raffle.tickets} limit={game.raffle.limit}/>
       }
     </g>
     if game.award is some(award) and has_just_made_news(game.raffle) {
@@ -84,8 +84,8 @@ view Ticket(sector: Sector) {
 }
 
 // Granny's tip is a star on the rim, over a run that's best to draw next.
-view Tip(tickets: List<Family>) {
-  live run = run_at(tickets, best_stop(tickets))
+view Tip(tickets: List<Family>, limit: Size?) {
+  live run = run_at(tickets, best_stop(tickets, limit))
 
   ticket_width = 360.0 / F64(tickets.size)
   width = F64(@run.length) * ticket_width
