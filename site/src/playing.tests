@@ -13,12 +13,23 @@ pub fn play_badly(edit season: Season) {
   while not season.raffle.is_over() { season.draw(season.raffle.tickets.find(:luckhurst) else 0) }
 }
 
-// Plays a fair of 1953 for each letter: P to par, and b badly.
-pub fn season_after(plays: Str) -> Season {
-  var season = Season(1953)
+// Draws only the other families, which the Constable has to stop sooner or later.
+pub fn get_caught(edit season: Season) {
+  while not season.raffle.is_over() {
+    season.draw(season.raffle.tickets.find_where(it => it != :luckhurst) else panic("not caught"))
+  }
+}
+
+// Plays a fair of 1953 for each letter: P to par, b badly, and x until it's stopped.
+pub fn season_after(plays: Str, is_watched: Bool = false) -> Season {
+  var season = Season(1953, is_watched: is_watched)
   for play in plays.bytes {
     season.move_on()
-    if play == 'P' { play_to_par(edit season) } else { play_badly(edit season) }
+    match play {
+      'P' => play_to_par(edit season)
+      'x' => get_caught(edit season)
+      else => play_badly(edit season)
+    }
   }
 
   season

@@ -34,6 +34,29 @@ test "a damaged save is played back as far as it makes sense" {
   expect Progress.of(Progress { stops }.replay()).stops == [[3]]
 }
 
+// A watched fair can be over in one draw, so this too is enough to reach the third.
+type WatchedPicks = List<u8> where it.size <= 6
+
+test "any watched game comes back as it was saved" (year: u16, picks: WatchedPicks) {
+  set_time_limit(120s)
+  var season = Season(year, is_watched: true)
+  for pick in picks {
+    if season.raffle.is_over() {
+      season.move_on()
+    } else {
+      season.draw(pick % season.raffle.tickets.size)
+    }
+  }
+
+  expect Progress.of(season).replay(is_watched: true) == season
+}
+
+test "playing back a save draws nothing from a raffle that's been stopped" {
+  expect Progress { stops: [[0, 0, 0]] }.replay(is_watched: true)
+    == Progress { stops: [[0]] }.replay(is_watched: true)
+  expect Progress { stops: [[0], [10]] }.replay(is_watched: true).raffle.still_possible == 60
+}
+
 // In 1955, Easter's LLPPLLFLLTTTTL is played to par. May's FFBLLBLLTTTPTLLLLL then loses its Pike
 // and two Luckhursts, which leaves 4 + 4 + 16 + 49 to be had.
 test "a game that was saved by the first release still means the same" with test_tabs {

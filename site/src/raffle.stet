@@ -118,6 +118,11 @@ pub fn Raffle.streak(self) -> Int {
   @draws.filter(draw => draw.family == :luckhurst).map(draw => draw.length).max() else 0
 }
 
+// If the raffle was stopped, the parish assumes that they'd have won with every ticket at once.
+pub fn Raffle.suspected_streak(self) -> Int {
+  if @is_stopped { @dealt.count(it => it == :luckhurst) } else { @streak() }
+}
+
 // Returns the same wheel, played to par.
 pub fn Raffle.played_perfectly(self) -> Raffle {
   claim result.dealt == @dealt and result.tickets.is_empty() and result.score == @par

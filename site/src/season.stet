@@ -7,20 +7,25 @@ pub const first_year = 1953
 
 pub type Season {
   pub readonly year: Int,
+  pub readonly is_watched: Bool = false,
   pub readonly earlier: List<Raffle> = [],
   pub readonly raffle: Raffle,
 }
   claim @earlier.size < Fair.all.size
-  // No fair is left behind with tickets on its wheel.
+  // No fair is left behind with tickets on its wheel, unless it was stopped.
   claim every raffle in @earlier { raffle.is_over() }
   // Each fair is played on the wheel that it's dealt in this year.
   claim every fair, raffle in @earlier { raffle.dealt == Fair.all[fair].deal(@year) }
   claim @raffle.dealt == Fair.all[@earlier.size].deal(@year)
+  // The Constable is at all of its fairs, or at none.
+  claim every raffle in @earlier { raffle.is_watched() == @is_watched }
+  claim @raffle.is_watched() == @is_watched
 
-pub fn Season.new(year: Int) -> Season {
+pub fn Season.new(year: Int, is_watched: Bool = false) -> Season {
   claim result.year == year and result.earlier.is_empty() and result.raffle.draws.is_empty()
+  claim result.is_watched == is_watched
 
-  Season { year, raffle: Raffle(Fair.easter.deal(year)) }
+  Season { year, is_watched, raffle: Raffle(Fair.easter.deal(year), is_watched: is_watched) }
 }
 
 // A claim about the page's season has to be shown that there can be one, so the build deals it.
@@ -40,9 +45,11 @@ pub fn Season.next_year(self) -> Int {
 
 pub fn Season.raffles(self) -> List<Raffle> { @earlier + [@raffle] }
 
-pub fn Season.score(self) -> Int { @raffles().sum(raffle => raffle.score) }
+pub fn Season.score(self) -> Int { @raffles().sum(raffle => raffle.final_score()) }
 
 pub fn Season.par(self) -> Int { @raffles().sum(raffle => raffle.par) }
+
+pub fn Season.fairs_stopped(self) -> Int { @raffles().count(raffle => raffle.is_stopped) }
 
 // Whether one draw, with the pointer on this ticket, is all that has happened between two seasons.
 pub spec fn is_one_draw_on(now: Season, was: Season, pointer: Int) -> Bool {
@@ -53,11 +60,12 @@ pub spec fn is_one_draw_on(now: Season, was: Season, pointer: Int) -> Bool {
     and now.raffle.score == was.raffle.score + won * won
     and stops_of(now.raffle.draws) == stops_of(was.raffle.draws) + [pointer]
     and now.year == was.year
+    and now.is_watched == was.is_watched
     and now.earlier == was.earlier
 }
 
 pub fn Season.draw(edit self, pointer: Int) {
-  require 0 <= pointer < @raffle.tickets.size
+  require 0 <= pointer < @raffle.tickets.size and not @raffle.is_stopped
   claim is_one_draw_on(self, old self, pointer)
 
   @raffle.draw(pointer)
@@ -67,14 +75,15 @@ pub fn Season.draw(edit self, pointer: Int) {
 pub fn Season.restart_fair(edit self) {
   claim @raffle.tickets == old @raffle.dealt and @raffle.score == 0
   claim @raffle.par == old @raffle.par and identical(@earlier, old @earlier)
-  claim @raffle.draws.is_empty() and @year == old @year
+  claim @raffle.draws.is_empty() and @year == old @year and @is_watched == old @is_watched
 
-  @raffle = Raffle(@raffle.dealt)
+  @raffle = Raffle(@raffle.dealt, is_watched: @is_watched)
 }
 
 // Once the raffle is over, goes to the next fair, or from the last one to a new year.
 pub fn Season.move_on(edit self) {
   spec is_last_fair = old @earlier.size == Fair.all.size - 1
+  claim @is_watched == old @is_watched
   claim if old @raffle.is_over() { @raffle.draws.is_empty() } else { identical(self, old self) }
   claim if old @raffle.is_over() and not is_last_fair {
     @year == old @year and @earlier == old @earlier + [old @raffle]
@@ -86,20 +95,21 @@ pub fn Season.move_on(edit self) {
 
   if not @raffle.is_over() { return }
   if @next_fair() is some(fair) {
-    @earlier.push(replace(edit @raffle, Raffle(fair.deal(@year))))
+    @earlier.push(replace(edit @raffle, Raffle(fair.deal(@year), is_watched: @is_watched)))
   } else {
-    self = Season(@next_year())
+    self = Season(@next_year(), is_watched: @is_watched)
   }
 }
 
 // This is a percentage, and reaches 100 if the Luckhursts win with every ticket at once, at every
 // fair. Streaks count as they score, so ordinary luck is hardly noticed.
 pub fn Season.suspicion(self) -> Int {
-  spec squares = @earlier.sum(it => it.streak() * it.streak()) + @raffle.streak() * @raffle.streak()
+  spec earlier = @earlier.sum(it => it.suspected_streak() * it.suspected_streak())
+  spec squares = earlier + @raffle.suspected_streak() * @raffle.suspected_streak()
   claim result == squares * 100 / (7 * 7 + 9 * 9 + 12 * 12 + 15 * 15 + 18 * 18)
 
   most = Fair.all.sum(fair => points_for(fair.lucky_tickets))
-  @raffles().sum(raffle => points_for(raffle.streak())) * 100 / most
+  @raffles().sum(raffle => points_for(raffle.suspected_streak())) * 100 / most
 }
 
 // Each clean sweep is enough to move the parish on by one mood.

@@ -1,4 +1,4 @@
-import ./playing { play_badly, play_to_par }
+import ./playing { get_caught, play_badly, play_to_par, season_after }
 
 test "a perfect year takes the parish through every mood, and the next year starts afresh" {
   var season = Season(1953), readings = List<(Int, Mood)>()
@@ -30,4 +30,22 @@ test "restarting a fair forgets its streak, and keeps the earlier ones" {
   expect season.suspicion() == (9 + 81) * 100 / 823
   season.restart_fair()
   expect season.suspicion() == 9 * 100 / 823 and season.fair() == :may
+}
+
+test "a stopped fair counts 0, and is as suspicious as a clean sweep until it's restarted" {
+  var season = season_after("P", is_watched: true)
+  expect (season.score(), season.suspicion()) == (42, 16 * 100 / 823)
+  season.move_on()
+  get_caught(edit season)
+  expect season.raffle.score > 0 and season.fairs_stopped() == 1
+  expect (season.score(), season.par(), season.suspicion()) == (42, 42 + 64, (16 + 81) * 100 / 823)
+  season.restart_fair()
+  expect (season.suspicion(), season.fairs_stopped(), season.raffle.par) == (1, 0, 64)
+}
+
+test "he can stop every fair of a year, and is still watching in the next" {
+  var season = season_after("xxxxx", is_watched: true)
+  expect (season.fairs_stopped(), season.score(), season.suspicion()) == (5, 0, 100)
+  season.move_on()
+  expect (season.year, season.suspicion()) == (1954, 0) and season.raffle.limit == 4
 }
