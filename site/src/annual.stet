@@ -4,7 +4,7 @@ import extra/data_table
 import widgets/toasts
 import ./fair { Fair }
 import ./game
-import ./report { summary_of, verdict }
+import ./report { summary_of, verdict_on, year_of }
 import ./season { Season }
 
 data Line { fair: Text, streak: Int, score: Int, par: Int, rosette: Text }
@@ -13,11 +13,12 @@ Line is fields.Fields
 fn lines_of(season: Season) -> List<Line> {
   var lines = List<Line>()
   for index, raffle in season.raffles() {
-    (fair, rosette) = (Fair.all[index].title, raffle.rosette()?.place else "None")
+    fair = Fair.all[index].title
+    rosette = if raffle.is_stopped { "Stopped" } else { raffle.rosette()?.place else "None" }
     lines.push(Line {
       fair,
       streak: raffle.streak(),
-      score: raffle.score,
+      score: raffle.final_score(),
       par: raffle.par,
       rosette,
     })
@@ -48,8 +49,8 @@ pub view AnnualReport() {
 
   <section aria-label="The annual report">
     <div class="verdict">
-      <h3>"The verdict on {game.season.year}"</h3>
-      <p>{verdict(game.season.mood())}</p>
+      <h3>"The verdict on {year_of(game.season)}"</h3>
+      <p>{verdict_on(game.season)}</p>
       <p>
         <b>"The year's total was {game.season.score()}, against a par of {game.season.par()}."</b>
       </p>

@@ -62,12 +62,12 @@ view Audit(raffle: Raffle) {
   <aside>
     <h3>"The Treasurer's figures"</h3>
     <div class="result">
-      <p><b>"{raffle.score}"</b> " against a par of {raffle.par}"</p>
+      <p><b>"{raffle.final_score()}"</b> " against a par of {raffle.par}"</p>
       if raffle.rosette() is some(rosette) { <Ribbon rosette={rosette}/> }
     </div>
     <p class="audit">{audit_of(raffle)}</p>
     <Draws draws={raffle.draws} aria-label="Your draws"/>
-    if raffle.score < raffle.par {
+    if raffle.final_score() < raffle.par {
       <p>"One way to make par:"</p>
       <Draws draws={raffle.played_perfectly().draws} aria-label="Draws that make par"/>
     }

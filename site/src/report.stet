@@ -1,12 +1,21 @@
 // What the parish newsletter prints about a raffle that's over.
 import ./fair { Fair }
+import ./limit { longest_lucky_run }
 import ./raffle { Raffle }
 import ./season { Mood, Season }
 
 pub data Story { headline: Text, comment: Text, letter: Text, signed: Text }
 
-// The tone hardens with each remarkable streak in the year.
+// The tone hardens with each remarkable streak in the year, or each fair that ends the same way.
 pub fn story_of(season: Season) -> Story {
+  if season.raffle.is_stopped {
+    return stopped_stories[season.earlier.count(it => it.is_stopped)]
+  }
+
+  if season.is_watched {
+    return getaway_stories[season.earlier.count(it => not it.is_stopped)]
+  }
+
   if not is_remarkable(season.raffle) { return quiet_story(season.fair()) }
   streak_stories[season.earlier.count(is_remarkable)]
 }
@@ -59,6 +68,74 @@ const streak_stories: List<Story> = [
   },
 ]
 
+const getaway_stories: List<Story> = [
+  Story {
+    headline: "Constable Sees Nothing, Closely",
+    comment: "Constable Dunn counted every ticket twice, and then helped them out to the van with it all.",
+    letter: "What a comfort to have the police present. Now we know that it is all above board when we lose.",
+    signed: "Mrs Bramley, Orchard End",
+  },
+  Story {
+    headline: "Luckhursts Within the Law Again",
+    comment: "The family is said to be finding it a novel sensation, and may keep it up.",
+    letter: "I distinctly saw Granny Luckhurst hold the Constable's sign for him while he ate a slice of her cake. It was our cake.",
+    signed: "Mr Tolley, Tower Captain",
+  },
+  Story {
+    headline: "Police Baffled by Absence of Crime",
+    comment: "Constable Dunn has dusted the wheel for fingerprints. The Flower Guild asks if he could do the font.",
+    letter: "Kevin Luckhurst has told me for three years that he cannot count. I now learn that he is the lookout.",
+    signed: "Miss Finch, The Schoolhouse",
+  },
+  Story {
+    headline: "Scotland Yard Sends for Own Tickets",
+    comment: "An Inspector came down from London by the early train. He won some bath salts, and went back.",
+    letter: "I have shared my hedge with the Constable since Easter, and we have nothing to show for it but a thrush.",
+    signed: "Col. Pike (retd), The Hedge",
+  },
+  Story {
+    headline: "The Perfectly Legal Crime",
+    comment: "Granny Luckhurst has been asked to address the Police College, and has already won its clock.",
+    letter: "I beg to report that nothing has occurred, five times. I should like to be moved to a district with murders.",
+    signed: "Constable Dunn",
+  },
+]
+
+const stopped_headline = "Family Helps Police With Inquiries"
+
+const stopped_stories: List<Story> = [
+  Story {
+    headline: stopped_headline,
+    comment: "The ham has been taken into custody.",
+    letter: "I am an old woman, and cannot be expected to count. Whoever works the wheel has no such excuse.",
+    signed: "Granny Luckhurst",
+  },
+  Story {
+    headline: stopped_headline,
+    comment: "The family went quietly, and asked for their usual cell.",
+    letter: "I have not been so happy since the relief of Mafeking. Might the photograph be had as a tea towel?",
+    signed: "Col. Pike (retd), The Hedge",
+  },
+  Story {
+    headline: stopped_headline,
+    comment: "An identity parade was held, at which Granny Luckhurst picked out the Vicar.",
+    letter: "Class Four saw it coming two draws off, and they are seven.",
+    signed: "Miss Finch, The Schoolhouse",
+  },
+  Story {
+    headline: stopped_headline,
+    comment: "Bail was set at five pounds, or a book of tickets.",
+    letter: "I rang a quarter peal to mark the arrest. If they mean to keep this up we shall need new ropes.",
+    signed: "Mr Tolley, Tower Captain",
+  },
+  Story {
+    headline: stopped_headline,
+    comment: "While at the station, the family took first, second and third prizes in the Police Christmas Draw.",
+    letter: "I wrote the number on a sign. I held up the sign. I do not know what more I can do.",
+    signed: "Constable Dunn",
+  },
+]
+
 fn quiet_story(fair: Fair) -> Story {
   (headline, letter) = quiet_news(fair)
   Story {
@@ -87,6 +164,12 @@ const prizes: List<Text> = [
 
 pub fn account_of(season: Season) -> Text {
   (raffle, streak) = (season.raffle, season.raffle.streak())
+  if raffle.is_stopped and raffle.limit is some(limit) {
+    found = longest_lucky_run(raffle.tickets).length
+    return "The {season.fair().title} was stopped at draw {raffle.draws.size}, when Constable Dunn "
+      + "found {found} Luckhurst tickets in a row. The limit was {limit}."
+  }
+
   won = if streak == 1 {
     prizes[0]
   } else {
@@ -99,13 +182,27 @@ pub fn account_of(season: Season) -> Text {
 }
 
 pub fn audit_of(raffle: Raffle) -> Text {
+  limited = if raffle.is_watched() { " without being stopped" } else { "" }
   slip = raffle.draws.find_where(draw => draw.cost > 0)
-    else return "Par exactly. Nobody could have got more from this wheel."
+    else return "Par exactly. Nobody could have got more from this wheel{limited}."
 
-  "{raffle.par - raffle.score} short of par, which slipped out of reach at draw {slip + 1}."
+  "{raffle.par - raffle.final_score()} short of par, which slipped out of reach at draw {slip + 1}."
 }
 
-pub table verdict(mood: Mood) -> Str {
+pub fn verdict_on(season: Season) -> Str {
+  if season.is_watched { watched_verdicts[season.fairs_stopped()] } else { verdict(season.mood()) }
+}
+
+const watched_verdicts: List<Text> = [
+  "Constable Dunn stopped no fairs at all, and has certified the Luckhursts as the only family in the county proved to be honest. They have had it framed. They won the frame.",
+  "Constable Dunn stopped one fair, and the Luckhursts got away with the other four. Granny says that the one was a present, as he had been looking peaky.",
+  "Constable Dunn stopped two fairs, which the Luckhursts regard as a win by three to two. They have offered him a return match.",
+  "Constable Dunn stopped three fairs, and has been made Sergeant. The Luckhursts catered for the party out of the two that he missed.",
+  "Constable Dunn stopped four fairs. The Luckhursts speak only of the other, which is being worked in tapestry.",
+  "Constable Dunn stopped all five fairs, and the Luckhursts came up before the Assizes. Happily, the jury was chosen by lot.",
+]
+
+table verdict(mood: Mood) -> Str {
   :calm or :curious => "The diocese has named ours its Most Honest Raffle. Granny Luckhurst has taken to her bed."
   :watchful         => "Nothing has been said, but the Luckhursts now have a pew to themselves, and are given the chipped cups."
   :indignant        => "A petition of two hundred names was handed to the Parish Clerk, Mrs B. Luckhurst, who has since mislaid it."
@@ -113,11 +210,16 @@ pub table verdict(mood: Mood) -> Str {
   :scandalized      => "The Bishop came in person to put a stop to it, and was persuaded to spin for it. The Luckhursts move into the palace on Tuesday."
 }
 
+pub fn year_of(season: Season) -> Text {
+  "{season.year}{if season.is_watched { ", with the Constable watching" } else { "" }}"
+}
+
 // The year's results, as text to send to a friend.
 pub fn summary_of(season: Season) -> Text {
-  var lines: List<Text> = ["The Suspiciously Lucky Family, {season.year}"]
+  var lines: List<Text> = ["The Suspiciously Lucky Family, {year_of(season)}"]
   for index, raffle in season.raffles() {
-    lines.push("{Fair.all[index].title}: {raffle.score}/{raffle.par}")
+    outcome = if raffle.is_stopped { "stopped" } else { "{raffle.score}/{raffle.par}" }
+    lines.push("{Fair.all[index].title}: {outcome}")
   }
 
   lines.push("Suspicion {season.suspicion()}%. {season.mood().title}.")
