@@ -1,4 +1,5 @@
 // What the crowd says about the latest draw.
+import ./fair { Fair }
 import ./family { Family }
 import ./raffle { Draw }
 import ./report { has_just_made_news }
@@ -13,14 +14,10 @@ pub fn remark_on(season: Season) -> Remark {
     if last.family == :luckhurst and result.speaker == :pike { 3 * last.length >= 2 * held }
   }
 
+  if season.is_watched { return watched_remark_on(season) }
   (draws, mood) = (season.raffle.draws, season.mood())
   draw = draws.last() else return Remark { speaker: :luckhurst, words: briefing(mood) }
-  if draw.family != :luckhurst {
-    return Remark {
-      speaker: draw.family,
-      words: thanks(draw, mood, draws.size + season.earlier.size),
-    }
-  }
+  if draw.family != :luckhurst { return thanks(draw, season) }
 
   if draw.cost > 0 {
     return Remark { speaker: :luckhurst, words: "Not us, dear. Not yet. Clear the others first." }
@@ -76,7 +73,53 @@ const wary_remarks: List<Text> = [
   "And yet the ham is still on the table.",
 ]
 
-fn thanks(draw: Draw, mood: Mood, turn: Int) -> Text {
-  remarks = if mood is :calm | :curious { glad_remarks } else { wary_remarks }
-  "{draw.length.with_noun("prize", "prizes")} for the {draw.family.plural}. {remarks[turn % remarks.size]}"
+const watched_remarks: List<Text> = [
+  "It must be honest. There's a policeman.",
+  "Bath salts. Shall we need them as evidence?",
+  "I've never been used as a partition before.",
+  "Why is that old woman counting on her fingers?",
+  "Has the Constable always had a ham under his cape?",
+]
+
+fn thanks(draw: Draw, season: Season) -> Remark {
+  remarks = if season.is_watched {
+    watched_remarks
+  } else if season.mood() is :calm | :curious {
+    glad_remarks
+  } else {
+    wary_remarks
+  }
+
+  turn = season.raffle.draws.size + season.earlier.size
+  prizes = "{draw.length.with_noun("prize", "prizes")} for the {draw.family.plural}."
+  Remark { speaker: draw.family, words: "{prizes} {remarks[turn % remarks.size]}" }
+}
+
+fn watched_remark_on(season: Season) -> Remark {
+  raffle = season.raffle
+  draw = raffle.draws.last()
+    else return Remark { speaker: :luckhurst, words: watched_briefing(season.fair()) }
+
+  if draw.family != :luckhurst and not raffle.is_stopped { return thanks(draw, season) }
+  words = if raffle.is_stopped {
+    "I have never seen this wheel before in my life, officer."
+  } else if draw.cost > 0 {
+    "We got that past him, dear. But there was more to be had, and all of it legal."
+  } else if not raffle.tickets.has(:luckhurst) {
+    "That's the last of ours, and right under his nose. Bring the van round."
+  } else if raffle.limit == draw.length {
+    "{draw.length} exactly. Good afternoon, Constable!"
+  } else {
+    "{draw.length} for us, and not a thing he can write down."
+  }
+
+  Remark { speaker: :luckhurst, words }
+}
+
+table watched_briefing(fair: Fair) -> Str {
+  :easter    => "Little and often, dear. Take some of ours before they join up past his sign."
+  :may       => "The neighbours keep our tickets apart. I always knew they were for something."
+  :midsummer => "Count right round the wheel before you close a gap. He does, and his lips move."
+  :harvest   => "There's no limit on the other families, dear. It's called being respectable."
+  :christmas => "Right up to the limit and not one more, as your grandfather said of the sherry."
 }

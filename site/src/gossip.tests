@@ -106,3 +106,58 @@ test "Granny scolds an early win, unless it cost nothing" {
   expect remark_on(season)
     == Remark { speaker: :luckhurst, words: "A small win, to throw them off the scent. Clever." }
 }
+
+test "Granny has a briefing for each watched fair" {
+  set_time_limit(120s)
+  (plays, words) = each(
+    ("", "Little and often, dear. Take some of ours before they join up past his sign."),
+    ("P", "The neighbours keep our tickets apart. I always knew they were for something."),
+    ("xb", "Count right round the wheel before you close a gap. He does, and his lips move."),
+    ("bbb", "There's no limit on the other families, dear. It's called being respectable."),
+    ("xxxx", "Right up to the limit and not one more, as your grandfather said of the sherry."),
+  )
+  var season = season_after(plays, is_watched: true)
+  season.move_on()
+  expect remark_on(season) == Remark { speaker: :luckhurst, words }
+}
+
+fn watched_remark(year: Int, stops: [Int]) -> Remark {
+  var season = Season(year, is_watched: true)
+  for stop in stops { season.draw(stop) }
+  remark_on(season)
+}
+
+test "Granny crows over each win that gets past him, and disowns the draw that doesn't" {
+  expect [
+    watched_remark(1953, [3, 1]),
+    watched_remark(1953, [10]),
+    watched_remark(1953, [3, 1, 3]),
+    watched_remark(1953, [1]),
+    watched_remark(1953, [0]),
+  ]
+    == [
+      "4 exactly. Good afternoon, Constable!",
+      "3 for us, and not a thing he can write down.",
+      "That's the last of ours, and right under his nose. Bring the van round.",
+      "We got that past him, dear. But there was more to be had, and all of it legal.",
+      "I have never seen this wheel before in my life, officer.",
+    ].map(words => Remark { speaker: :luckhurst, words })
+}
+
+test "the other families have their own remarks with the Constable watching" {
+  var season = season_after("P", is_watched: true), said = List<Text>()
+  season.move_on()
+  for stop in [1, 4, 7, 0, 0, 0, 0, 0] {
+    season.draw(stop)
+    remark = remark_on(season)
+    if remark.speaker != :luckhurst { said.push("{remark.speaker.surname}: {remark.words}") }
+  }
+
+  expect said == [
+    "Tolley: 3 prizes for the Tolleys. It must be honest. There's a policeman.",
+    "Bramley: 1 prize for the Bramleys. Bath salts. Shall we need them as evidence?",
+    "Finch: 2 prizes for the Finches. I've never been used as a partition before.",
+    "Pike: 2 prizes for the Pikes. Why is that old woman counting on her fingers?",
+    "Tolley: 1 prize for the Tolleys. Has the Constable always had a ham under his cape?",
+  ]
+}
