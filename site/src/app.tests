@@ -64,7 +64,7 @@ test "a tab that wakes shows just what a new one would, whatever was saved while
   sleeper.hide()
   other.click("Sound")
   for key in ["space", "space"] { other.press(key) }
-  other.click(each("Restart", "Slow", "Tips"))
+  other.click(each("Restart", "Slow", "Tips", "Constable"))
   for key in other.stored_keys(:local) {
     sleeper.store(:local, key, other.stored(:local, key), is_heard: false)
   }

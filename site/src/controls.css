@@ -14,9 +14,11 @@
 .help h2 { font: bold 1.7rem var(--font-heading); outline: none }
 .help p { margin-block: 0.5rem; color: var(--ink); font-size: 1rem }
 
-@media (width < 40rem) {
-  .toolbar { width: 100%; gap: 0.25rem }
-  .tool { flex: 1; flex-direction: column; gap: 0.1rem; padding: 0.3rem 0; font-size: 0.72rem }
+@media (height < 30rem) { .tool { gap: 0.2rem; padding-inline: 0.35rem; font-size: 0.75rem } }
+
+@media (width < 46rem) {
+  .toolbar { width: 100%; gap: 0.15rem }
+  .tool { flex: auto; flex-direction: column; gap: 0.1rem; padding: 0.3rem 0; font-size: 0.72rem }
 }
 
-@media (height < 30rem) { .tool { gap: 0.2rem; padding-inline: 0.35rem; font-size: 0.75rem } }
+@media (width < 22rem) { .toolbar { flex: none; width: calc(100% + 1rem); margin-inline: -0.5rem } }

@@ -116,6 +116,12 @@ pub view Toolbar() {
       aria-pressed={options.has_sound}
       on.click={options.toggle_sound()}
     />
+    <Tool
+      icon={icons.siren}
+      label="Constable"
+      aria-pressed={options.is_watched}
+      on.click={game.switch_games()}
+    />
     <Tool icon={icons.circle_question_mark} label="Help" on.click={use(:help)}/>
   </div>
   if @is_help_open { <Help/> }

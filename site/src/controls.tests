@@ -239,3 +239,26 @@ test "a rosette that couldn't be saved is still asked about, and can be given ba
   tab.click("Start again")
   expect wheel_on(tab) == full_wheel
 }
+
+// The sizes include those on both sides of where the styles change.
+test "on any screen, all seven tools are in view, with room for their labels" {
+  set_time_limit(120s)
+  tab = open_game()
+  expect tab.texts(css(".tool"))
+    == ["Pause", "Restart", "Slow", "Tips", "Sound", "Constable", "Help"]
+  for width in [320, 351, 352, 390, 479, 480, 640, 735, 736, 1280] {
+    for height in [320, 480, 664, 800] {
+      tab.resize(width, height)
+      parts = tab.bounding_boxes(css(".tool, h1"))
+      misfits = parts.filter(part => {
+        part.x < 0.0
+          or part.x + part.width > F64(width)
+          or min(part.width, part.height) < 20.0
+          or parts.count(other => part.overlaps(other)) > 1
+      })
+
+      expect (width, height, misfits.size) == (width, height, 0)
+      expect not tab.overflows_horizontally(css(".top h1, .toolbar, .tool"))
+    }
+  }
+}

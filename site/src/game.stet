@@ -3,7 +3,7 @@ import storage
 import ./award { Award }
 import ./options
 import ./progress { Progress }
-import ./season { is_one_draw_on }
+import ./season { Season, is_one_draw_on }
 import ./sectors { lay_out }
 import ./sound
 import ./spin { Angle, middle_of, speed_after, ticket_under, turned }
@@ -11,15 +11,21 @@ import ./spin { Angle, middle_of, speed_after, ticket_under, turned }
 // After a stall, the wheel carries on from about where it was last seen.
 const longest_frame = 100.0
 
-live saved = storage.slot("progress", Progress {}, on.outside_change: follow_other_tab())
+live ordinary_save =
+  storage.slot("progress", Progress {}, on.outside_change: follow_other_tab(false))
 
-pub var season = @saved.value.replay()
+live watched_save = storage.slot("watched", Progress {}, on.outside_change: follow_other_tab(true))
+
+pub var season = saved_season(options.is_watched)
 pub var angle: Angle = middle_of(0, @season.raffle.dealt.size)
 pub var is_running = false
 pub var award: Award? = none
 
 // Whether a finger is on the wheel, and everything is still just as it was when that landed.
 pub var is_held = false
+
+// Where the other game's wheel was left, unless another tab has played it since.
+var other_angle: Angle? = none
 
 pub live raffle = @season.raffle
 pub live is_news_out = @raffle.is_over() and @award is none
@@ -118,12 +124,49 @@ pub fn move_on() {
   reset_wheel()
 }
 
-fn save() { @saved.set(Progress.of(@season)) }
+// The season says which game it is, so it can't be saved as the other while the switch is moving.
+fn save() {
+  progress = Progress.of(@season)
+  if @season.is_watched { @watched_save.set(progress) } else { @ordinary_save.set(progress) }
+}
 
-pub fn read_again() { @saved.read_again() }
+fn saved_season(is_watched: Bool) -> Season {
+  progress = if is_watched { @watched_save.value } else { @ordinary_save.value }
+  progress.replay(is_watched: is_watched)
+}
 
-fn follow_other_tab() {
-  @season = @saved.value.replay()
+pub fn read_again() {
+  @ordinary_save.read_again()
+  @watched_save.read_again()
+}
+
+fn follow_other_tab(is_watched: Bool) {
+  if is_watched == @season.is_watched { load(is_watched) } else { @other_angle = none }
+}
+
+pub fn switch_games() {
+  options.toggle_watched()
+  follow_switch()
+}
+
+task hear_other_tabs_switch {
+  restart on options.is_watched
+
+  follow_switch()
+}
+
+// Every draw is saved as it's made, so there's only the wheel's angle to keep.
+fn follow_switch() {
+  if options.is_watched == @season.is_watched { return }
+  read_again()
+  left_at = @angle
+  load(options.is_watched)
+  if @other_angle is some(other_angle) { @angle = other_angle }
+  @other_angle = left_at
+}
+
+fn load(is_watched: Bool) {
+  @season = saved_season(is_watched)
   reset_wheel()
 }
 

@@ -2,7 +2,13 @@
 import json { Json }
 import storage
 
-data Options { is_gentle: Bool = false, shows_tips: Bool = false, has_sound: Bool = true }
+data Options {
+  is_gentle: Bool = false,
+  shows_tips: Bool = false,
+  has_sound: Bool = true,
+  is_watched: Bool = false,
+}
+
 Options is Json
 
 live saved = storage.slot("options", Options {})
@@ -10,9 +16,11 @@ live saved = storage.slot("options", Options {})
 pub live is_gentle = @saved.value.is_gentle
 pub live shows_tips = @saved.value.shows_tips
 pub live has_sound = @saved.value.has_sound
+pub live is_watched = @saved.value.is_watched
 
 pub fn toggle_gentle() { @saved.change(it => it.is_gentle = not it.is_gentle) }
 pub fn toggle_tips() { @saved.change(it => it.shows_tips = not it.shows_tips) }
 pub fn toggle_sound() { @saved.change(it => it.has_sound = not it.has_sound) }
+pub fn toggle_watched() { @saved.change(it => it.is_watched = not it.is_watched) }
 
 pub fn read_again() { @saved.read_again() }

@@ -29,6 +29,14 @@ pub fn open_saved(stops: Str) -> BrowserTab {
   tab
 }
 
+// Opens the page on a watched game in 1953.
+pub fn open_watched(stops: Str) -> BrowserTab {
+  tab = open_game()
+  tab.store(:local, "watched", saved_game(stops))
+  tab.store(:local, "options", `{"has_sound":false,"is_watched":true}`)
+  tab
+}
+
 pub fn open_season(season: Season) -> BrowserTab {
   tab = open_game()
   tab.store(:local, "progress", json.encode(Progress.of(season)))
