@@ -38,8 +38,9 @@ pub fn open_watched(stops: Str) -> BrowserTab {
 }
 
 pub fn open_season(season: Season) -> BrowserTab {
-  tab = open_game()
-  tab.store(:local, "progress", json.encode(Progress.of(season)))
+  tab = if season.is_watched { open_watched("[]") } else { open_game() }
+  slot = if season.is_watched { "watched" } else { "progress" }
+  tab.store(:local, slot, json.encode(Progress.of(season)))
   tab
 }
 

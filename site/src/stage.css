@@ -1,6 +1,10 @@
 /* The wheel stands at the foot of the screen, even when a full board makes the page longer. */
 .stage { grid-area: stage; position: sticky; bottom: 1.25rem; align-self: end; display: grid; justify-items: center }
 
+/* The button makes room for the Constable beside it. */
+.stage { --lever-width: min(21rem, 80%) }
+.watched { --lever-width: min(21rem, 80%, 70% + 1.4rem); container-type: inline-size }
+
 .wheel-box {
   width: min(100%, max(9rem, (100dvh - 11.5rem) * 0.9));
   cursor: pointer;
@@ -11,7 +15,7 @@
 
 #lever {
   position: relative;
-  width: min(21rem, 80%);
+  width: var(--lever-width);
   height: 3.75rem;
   margin-top: -1.25rem;
   border: 3px solid var(--ink);

@@ -1,5 +1,6 @@
 // The wheel and the button under it. Pressing either one starts or stops the wheel.
 import browser
+import ./constable { Constable }
 import ./game
 import ./sound
 import ./wheel_view { Wheel }
@@ -44,7 +45,7 @@ pub fn hear_pointer(event: PointerEvent) {
 }
 
 pub view Stage() {
-  <section class="stage" aria-label="The raffle">
+  <section class="stage" class.watched={game.season.is_watched} aria-label="The raffle">
     // A menu that opened under a long press would cancel it.
     <div
       class="wheel-box"
@@ -77,5 +78,6 @@ pub view Stage() {
       }
       <kbd aria-hidden="true">"Space"</kbd>
     </button>
+    if game.raffle.limit is some(limit) { <Constable limit={limit}/> }
   </section>
 }
