@@ -31,3 +31,34 @@ svg { display: block; width: 100%; stroke: var(--ink); stroke-width: 2.2; stroke
 }
 
 .sign b { display: block; color: var(--red); font-size: 1.6em }
+
+.objection {
+  position: absolute;
+  bottom: 0;
+  left: calc(50% - var(--lever-width) / 2);
+  display: grid;
+  place-items: center;
+  width: var(--lever-width);
+  min-height: var(--lever-height);
+  margin: 0;
+  padding: 0 0.2rem;
+  border: 3px solid var(--ink);
+  border-radius: 1rem;
+  background: white;
+  color: var(--ink);
+  font: italic bold clamp(0.75rem, min(6.4cqi, 4.4dvh), 1.3rem) / 1.1 var(--font-heading);
+  text-align: center;
+  text-wrap: balance;
+}
+
+/* The tail points up at him. */
+.objection::after {
+  content: "";
+  position: absolute;
+  right: -0.3rem;
+  bottom: calc(100% - 0.3rem);
+  width: 1.6rem;
+  height: 1.1rem;
+  background: var(--ink);
+  clip-path: polygon(0 70%, 100% 0, 65% 100%);
+}

@@ -31,3 +31,8 @@ pub view Constable(limit: Int) {
     <p class="sign">"Limit " <b>"{limit}"</b></p>
   </div>
 }
+
+// His words cover the big button, which is always in view and has nothing left to do.
+pub view Objection(length: Int) {
+  <p class="objection" role="alert">"{length} in a row? I'll have to stop you there."</p>
+}

@@ -1,6 +1,7 @@
 // The game in progress: the season, and the wheel that's turning.
 import storage
 import ./award { Award }
+import ./limit { longest_lucky_run }
 import ./options
 import ./progress { Progress }
 import ./season { Season, is_one_draw_on }
@@ -28,8 +29,11 @@ pub var is_held = false
 var other_angle: Angle? = none
 
 pub live raffle = @season.raffle
-pub live is_news_out = @raffle.is_over() and @award is none
+pub live is_news_out = @raffle.is_over() and @award is none and not tell_off.running
 pub live speed = speed_after(@raffle.draws.size, options.is_gentle)
+
+// The run that the Constable is objecting to, for as long as he's speaking.
+pub live marked_run = if tell_off.running { some(longest_lucky_run(@raffle.tickets)) } else { none }
 
 pub live layout =
   @award?.layout() else lay_out(@raffle.tickets, List.filled(@raffle.tickets.size, 1.0))
@@ -172,8 +176,17 @@ fn load(is_watched: Bool) {
 
 fn reset_wheel() {
   pause()
+  tell_off.stop()
   @award = none
   @angle = middle_of(0, @raffle.dealt.size)
+}
+
+// A raffle that he has stopped stays in view for a moment, between the count and the newsletter.
+action tell_off() {
+  restart if running
+
+  await sleep(2s)
+  let_news_land()
 }
 
 // The newsletter's buttons can appear where the big button was, just as someone presses it again.
@@ -217,7 +230,9 @@ fn advance(milliseconds: F64) {
     if award.counted() > counted { sound.chime(award.counted()) }
     @angle = award.angle()
     if award.is_done() { @award = none }
-    if @is_news_out { let_news_land() }
+    if @is_news_out {
+      if @raffle.is_stopped { tell_off() } else { let_news_land() }
+    }
   } else {
     last_ticket = pointer()
     @angle = turned(@angle, @speed, milliseconds)

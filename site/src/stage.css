@@ -2,7 +2,7 @@
 .stage { grid-area: stage; position: sticky; bottom: 1.25rem; align-self: end; display: grid; justify-items: center }
 
 /* The button makes room for the Constable beside it. */
-.stage { --lever-width: min(21rem, 80%) }
+.stage { --lever-width: min(21rem, 80%); --lever-height: 3.75rem }
 .watched { --lever-width: min(21rem, 80%, 70% + 1.4rem); container-type: inline-size }
 
 .wheel-box {
@@ -16,7 +16,7 @@
 #lever {
   position: relative;
   width: var(--lever-width);
-  height: 3.75rem;
+  height: var(--lever-height);
   margin-top: -1.25rem;
   border: 3px solid var(--ink);
   border-radius: 1rem;
@@ -40,7 +40,10 @@ kbd { border: 1px solid; background: none; color: inherit; font-size: 0.75rem }
 /* The crowd is underneath here, so the wheel keeps to the top of the board. */
 @media (width < 40rem) and (orientation: landscape) { .stage { top: 0; align-self: start } }
 
-@media (height < 30rem) { #lever { height: 2.6rem; font-size: 1.2rem } }
+@media (height < 30rem) {
+  .stage { --lever-height: 2.6rem }
+  #lever { font-size: 1.2rem }
+}
 
 /* The header is one row here, which leaves more of the height for the wheel. */
 @media (height < 30rem) and (width >= 30rem) { .wheel-box { width: min(100%, max(9rem, (100dvh - 8rem) * 0.9)) } }

@@ -1,6 +1,6 @@
 // The wheel and the button under it. Pressing either one starts or stops the wheel.
 import browser
-import ./constable { Constable }
+import ./constable { Constable, Objection }
 import ./game
 import ./sound
 import ./wheel_view { Wheel }
@@ -63,7 +63,7 @@ pub view Stage() {
       id="lever"
       autofocus
       class.stop={game.is_running}
-      aria-disabled={game.award is not none}
+      aria-disabled={game.award is not none or game.raffle.is_stopped}
       on.pointerdown={press_with(event)}
       on.pointerup={sound.resume()}
       on.keydown.enter={if event.repeat { event.prevent_default() }}
@@ -71,6 +71,8 @@ pub view Stage() {
     >
       if game.award is some(award) {
         "{award.family().plural} win!"
+      } else if game.raffle.is_stopped {
+        "Stopped"
       } else if game.is_running {
         "Stop!"
       } else {
@@ -79,5 +81,6 @@ pub view Stage() {
       <kbd aria-hidden="true">"Space"</kbd>
     </button>
     if game.raffle.limit is some(limit) { <Constable limit={limit}/> }
+    if game.marked_run is some(run) { <Objection length={run.length}/> }
   </section>
 }

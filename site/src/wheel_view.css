@@ -19,6 +19,9 @@
 .tip { fill: var(--ink); stroke: var(--ink); stroke-width: 2.5; stroke-linejoin: round }
 .tip path + path { fill: white }
 
+.cordon { fill: #2f3f73; stroke: white; stroke-width: 5; stroke-linejoin: round }
+.face:has(.marked) .ticket:not(.marked) { opacity: 0.3 }
+
 .ticket { color: var(--ink) }
 .paper { fill: var(--family); stroke: var(--ink); stroke-width: 1.5; stroke-linejoin: round }
 .perforation { fill: none; stroke: var(--ink); stroke-width: 1.5; stroke-dasharray: 2 4; opacity: 0.55 }

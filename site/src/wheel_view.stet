@@ -28,7 +28,10 @@ pub view Wheel() {
           transform="translate({point(253.5, F64(bulb * 360 / bulbs))})"
         />
       }
-      for index, sector in game.layout key index { <Ticket sector={sector}/> }
+      for index, sector in game.layout key index {
+        is_marked = game.marked_run?.covers(index, game.layout.size) else false
+        <Ticket sector={sector} is_marked={is_marked}/>
+      }
       if options.shows_tips and game.award is none and not game.raffle.is_over() {
         <Tip tickets={game.raffle.tickets} limit={game.raffle.limit}/>
       }
@@ -49,6 +52,11 @@ view Hub() {
   <circle class="hub" r="80"/>
   if game.award is some(award) {
     <Worth family={award.family()} length={award.counted()} is_won={true}/>
+  } else if game.marked_run is some(run) {
+    <g class="worth">
+      <text y="10" class="points">"{run.length}"</text>
+      <text y="37">"in a row"</text>
+    </g>
   } else if not game.raffle.is_over() {
     tickets = game.raffle.tickets
     pointer = game.pointer()
@@ -67,14 +75,18 @@ view Worth(family: Family, length: Int, is_won: Bool) {
 
 // The tickets go anticlockwise, so that they reach the pointer in order as the wheel turns
 // clockwise.
-view Ticket(sector: Sector) {
+view Ticket(sector: Sector, is_marked: Bool) {
   <g
     class="ticket family-{sector.family.name}"
+    class.marked={is_marked}
     transform="rotate({-sector.middle})"
     opacity={1.0 - sector.lift}
     style.scale="{1.0 + 0.3 * sector.lift}"
   >
     <path class="paper" d={band_path(inner_radius, outer_radius, sector.width)}/>
+    if is_marked {
+      <path class="cordon" d={band_path(outer_radius, 264.0, sector.width)}/>
+    }
     <path class="perforation" d={arc_path(stub_radius, sector.width)}/>
     <svg x="-14" y="-227" width="28" height="28" viewBox="0 0 24 24" class="crest">
       <Crest family={sector.family} width="24" height="24"/>
