@@ -20,15 +20,21 @@ pub view Board() {
       <div><dt>"Turns a minute"</dt><dd>"{(F64(game.speed * 60) / 360.0).to_fixed(1)}"</dd></div>
     </dl>
     <div class="record">
-      if game.raffle.draws.is_empty() {
+      if not game.raffle.draws.is_empty() {
+        <Draws draws={game.raffle.draws} aria-label="Draws"/>
+      } else if game.raffle.limit is some(limit) {
+        <p>
+          "Join up runs, but never leave " <b>"more than {limit}"</b> " "
+          <strong>"gold Luckhurst tickets"</strong>
+          " in a row, or he'll stop the raffle. Any family's run scores its length squared."
+        </p>
+      } else {
         <p>
           "Stop on the " <b>"other families first"</b> ", so that the "
           <strong>"gold Luckhurst tickets"</strong>
           " join up. A run scores its length squared: all {fair.lucky_tickets} at once would make "
           "{wheel.points_for(fair.lucky_tickets)}."
         </p>
-      } else {
-        <Draws draws={game.raffle.draws} aria-label="Draws"/>
       }
     </div>
     <Suspicion/>

@@ -1,5 +1,5 @@
 import test_tabs { BoundingBox, css }
-import ./player { christmas_after, open_game, play, saved_game }
+import ./player { christmas_after, open_game, open_watched, play, saved_game }
 
 with test_tabs
 
@@ -11,6 +11,12 @@ test "the board starts with par and the instructions" {
   expect tab.texts(css(".board dd")) == ["0", "66", "66", "9.0"]
   expect tab.has_text(css(".record"), "all 7 at once would make 49.")
   expect tab.is_visible("Suspicion 0%") and tab.is_visible("Nobody suspects a thing")
+}
+
+test "with the Constable watching, the instructions give his limit" {
+  expect open_watched("[[0],[]]").texts(css(".record")) == [
+    "Join up runs, but never leave more than 5 gold Luckhurst tickets in a row, or he'll stop the raffle. Any family's run scores its length squared.",
+  ]
 }
 
 test "the board lists each draw, and what a slip cost" {

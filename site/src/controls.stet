@@ -145,17 +145,28 @@ view Help() {
       "quickens."
     </p>
     <p>
-      "Clear away the other families first, and the gold Luckhurst tickets join up. If a family is "
-      "on both sides of another, take the middle one first, and they'll join up too."
+      if game.season.is_watched {
+        "Look at what each gap will join before you close it. Take the gold Luckhurst tickets in "
+        "helpings that fit his sign, and let the other families' runs grow as long as they like."
+      } else {
+        "Clear away the other families first, and the gold Luckhurst tickets join up. If a family is "
+        "on both sides of another, take the middle one first, and they'll join up too."
+      }
     </p>
     <p>
       "Par is the most that the wheel in front of you can score. Match it for a first prize. Second "
       "takes {Rosette.second.percent}% of par, and third {Rosette.third.percent}%. You have five "
-      "fairs in which to get the Bishop's attention."
+      "fairs in which to get "
+      if game.season.is_watched { "past the law." } else { "the Bishop's attention." }
     </p>
     <p>
       <b>"Slow"</b> " halves the wheel's speed. With " <b>"Tips"</b>
       ", Granny sticks a star on the best run to draw next."
+    </p>
+    <p>
+      <b>"Constable"</b> " swaps to a second game with its own save, and back again. There, "
+      "Constable Dunn stops the raffle if a draw leaves more Luckhurst tickets in a row than his "
+      "sign allows, and that fair counts 0. Par is the most you can score without being stopped."
     </p>
     <shortcuts.Sheet commands={@commands}/>
     <button class="primary" on.click={close_help()}>"Mum's the word"</button>

@@ -1,5 +1,5 @@
 import test_tabs { BrowserTab, css, role, wait }
-import ./player { open_game, open_saved, play, rotation, saved_game, wheel_on }
+import ./player { open_game, open_saved, open_watched, play, rotation, saved_game, wheel_on }
 
 with test_tabs
 
@@ -101,6 +101,20 @@ test "the help gives the rosettes' limits, and keys do nothing behind it" {
   for key in ["space", "space", "r"] { tab.press(key) }
   tab.click("Mum's the word")
   expect tab.is_visible("Spin the wheel") and wheel_on(tab) == "LLPPPLLBBLLL"
+}
+
+test "the help explains the Constable in both games, and gives each its own advice" {
+  is_watched = each(false, true)
+  tab = if is_watched { open_watched("[[]]") } else { open_game() }
+  tab.press("?")
+  expect tab.has_text(role(:dialog), "Constable Dunn stops the raffle if a draw leaves more")
+  for words in ["Clear away the other families first", "in which to get the Bishop's attention."] {
+    expect tab.has_text(role(:dialog), words) != is_watched
+  }
+
+  for words in ["in helpings that fit his sign", "in which to get past the law."] {
+    expect tab.has_text(role(:dialog), words) == is_watched
+  }
 }
 
 const question = "Give back the rosette?"
