@@ -1,6 +1,6 @@
 import json
 import test_tabs { BrowserTab, css, wait }
-import ./player { open_game, open_saved, open_season, wheel_on }
+import ./player { open_game, open_saved, open_season, open_watched, saved_game, wheel_on }
 import ./playing { play_badly, season_after }
 import ./progress { Progress }
 
@@ -116,4 +116,50 @@ test "the verdict follows the parish's mood" {
   tab = open_season(season_after(plays))
   expect tab.is_visible("Suspicion {suspicion}%") and tab.is_visible(mood)
   expect tab.texts(css(".verdict :is(h3, p)"))[..2] == ["The verdict on 1953", words]
+}
+
+const watched_year =
+  "[[0],[4,4,1,1,0,0,0],[0,0,4,3,0,0,0],[0,0,0,0,8,6,3,0,0],[1,1,4,1,3,0,0,4,0,0,0]]"
+
+test "a watched year's report and results mark the fair that he stopped" {
+  tab = open_watched(watched_year)
+  rows = tab.texts(css("tbody tr > *")).chunks(5).map(row => row.join(" "))
+  expect rows[..2] == ["Easter Tombola 0 0 42 Stopped", "May Fair 5 64 64 1st"]
+  expect tab.is_visible("The verdict on 1953, with the Constable watching")
+  expect tab.is_visible("The year's total was 550, against a par of 592.")
+  expect tab.has_text(css(".verdict"), "Constable Dunn stopped one fair,")
+  tab.click("Copy my results")
+  expect tab.copied() == """
+    The Suspiciously Lucky Family, 1953, with the Constable watching
+    Easter Tombola: stopped
+    May Fair: 64/64
+    Midsummer Fête: 108/108
+    Harvest Show: 162/162
+    Christmas Bazaar: 216/216
+    Suspicion 33%. Letters are being written.
+    """
+}
+
+test "a stopped fair's line has the streak that they really won" {
+  tab = open_watched(watched_year.replace("[[0],", "[[1,6],"))
+  expect tab.texts(css("tbody tr > *"))[..5] == ["Easter Tombola", "2", "0", "42", "Stopped"]
+}
+
+test "a new watched year leaves the ordinary game alone" {
+  tab = open_watched(watched_year)
+  tab.store(:local, "progress", saved_game("[[0]]"))
+  tab.click("Begin 1954")
+  expect tab.is_visible("1954 · fair 1 of 5") and tab.texts(css(".sign")) == ["Limit 4"]
+  tab.click("Constable")
+  expect tab.is_visible("1953 · fair 1 of 5") and wheel_on(tab) == "LLPPPLLBBLLL"
+}
+
+test "a watched year's report fits the smallest phone" {
+  set_time_limit(120s)
+  tab = open_watched(watched_year)
+  tab.resize(320, 568)
+  wait(1s)
+  (paper, results) = (tab.bounding_box(css("#newsletter")), tab.bounding_box(css("table")))
+  expect results.x + results.width < paper.x + paper.width
+  expect not tab.overflows_horizontally(css("html"))
 }

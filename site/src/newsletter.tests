@@ -1,6 +1,6 @@
 import test_tabs { css, wait }
 import ./player {
-  christmas_after, draw_last_run, open_game, open_saved, open_season, play, wheel_on,
+  christmas_after, draw_last_run, open_game, open_saved, open_season, open_watched, play, wheel_on,
 }
 import ./playing { season_after }
 
@@ -197,4 +197,38 @@ test "each streak in a year has its own story and letter" {
   tab = open_season(season_after(plays))
   expect tab.texts(css("h2")) == [headline] and tab.has_text(css(".account"), ". {comment}")
   expect tab.texts(css(".letter > *")) == ["“{letter}”", signed]
+}
+
+test "getting past the Constable with par is a triumph, and its rosette is asked about" {
+  tab = open_watched("[[]]")
+  play(tab, [3, 1, 3, 0, 0])
+  expect tab.texts(css("h2")) == ["Constable Sees Nothing, Closely"]
+  expect tab.texts(css(".draws li"))
+    == ["Pikes +9", "Luckhursts +16", "Luckhursts +9", "Finches +4", "Bramleys +4"]
+  expect tab.texts(css(".result p")) == ["42 against a par of 42"]
+  expect tab.attribute(css(".rosette"), "aria-label") == "First prize"
+  expect tab.is_visible("Suspicion 1%")
+  tab.press("r")
+  expect tab.is_visible("Give back the rosette?")
+}
+
+test "a stopped fair scores 0, beside a way to make par, and can be tried again at once" {
+  tab = open_watched(each("[[0]]", "[[0,0,0]]"))
+  tab.reload()
+  expect tab.texts(css("h2")) == ["Family Helps Police With Inquiries"]
+  expect tab.has_text(css(".account"), "found 5 Luckhurst tickets in a row. The limit was 4.")
+  expect tab.texts(css(".result p")) == ["0 against a par of 42"]
+  expect tab.count(css(".rosette")) == 0 and tab.is_visible("Suspicion 5%")
+  expect tab.texts(css("[aria-label='Your draws'] li")) == ["Finches +4 cost 42"]
+  expect tab.texts(css("[aria-label='Draws that make par'] li"))
+    == ["Pikes +9", "Luckhursts +9", "Finches +4", "Bramleys +4", "Luckhursts +16"]
+
+  tab.click("Try this wheel again")
+  expect wheel_on(tab).size == 14 and tab.is_visible("Suspicion 0%")
+}
+
+test "a slip that gets past him can still take third prize" {
+  tab = open_watched("[[1,4,6,0,0,0]]")
+  expect tab.texts(css(".result p")) == ["34 against a par of 42"]
+  expect tab.texts(css(".rosette text")) == ["3rd"]
 }

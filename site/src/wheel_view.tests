@@ -3,7 +3,10 @@
 import math { tau }
 import test_tabs { BrowserTab, css, wait }
 import ./fair { Fair }
-import ./player { open_at, rotation, stop_on, turn_almost_to, wait_for_award, wheel_on }
+import ./player {
+  open_at, open_season, open_watched, rotation, stop_on, turn_almost_to, wait_for_award, wheel_on,
+}
+import ./playing { season_after }
 
 with test_tabs
 
@@ -201,6 +204,31 @@ test "after a slip, the tips make all that's still possible" {
   expect tab.texts(css(".board dd"))[2] == "108"
   follow_tips(tab)
   expect tab.texts(css(".result p")) == ["108 against a par of 176"]
+}
+
+test "following the tips makes par at every watched fair, without being stopped" {
+  set_time_limit(120s)
+  (plays, par) = each(("", 42), ("x", 64), ("xx", 108), ("xxx", 162), ("xxxx", 216))
+  var season = season_after(plays, is_watched: true)
+  season.move_on()
+  tab = open_season(season)
+  tab.set_frame_rate(10)
+  tab.click("Tips")
+  tab.press("space")
+  follow_tips(tab)
+  expect tab.texts(css(".result p")) == ["{par} against a par of {par}"]
+}
+
+// This leaves FPPPLLBBLLLF.
+test "after a slip, the star keeps off the Bramleys, who would join five Luckhursts" {
+  set_time_limit(120s)
+  tab = open_watched("[[1]]")
+  tab.click("Tips")
+  expect tab.texts(css(".draws li")) == ["Luckhursts +4 cost 8"]
+  expect tab.texts(css(".board dd"))[2] == "34" and tipped_run(tab) != [6, 7]
+  tab.press("space")
+  follow_tips(tab)
+  expect tab.texts(css(".result p")) == ["34 against a par of 42"]
 }
 
 test "there's no tip while the prizes are counted, or once Tips is off" {
