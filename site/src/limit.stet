@@ -1,6 +1,6 @@
 // How long a run Constable Dunn allows the Luckhursts. A wheel that he isn't watching has no limit.
 import ./family { Family }
-import ./wheel { Run, run_at }
+import ./wheel { Run, a_draw_cuts_out_its_run, left_by_draw, run_at }
 
 // Whether this many tickets in a row are all the Luckhursts'. They may carry on across the seam.
 spec fn is_lucky_stretch(tickets: [Family], start: Int, length: Int) -> Bool {
@@ -49,4 +49,20 @@ pub fn limit_for(dealt: [Family]) -> Size {
 
   shortest_news = (2 * dealt.count(it => it == :luckhurst)).ceil_div(3)
   max(shortest_news - 1, longest_lucky_run(dealt).length)
+}
+
+// Drawing the Luckhursts is always safe, since it joins only other families' tickets.
+pub proof fn a_lucky_draw_is_safe(tickets: [Family], pointer: Int, most: Size) {
+  require 0 <= pointer < tickets.size and tickets[pointer] == :luckhurst
+  require not has_run_over(tickets, most)
+  claim not has_run_over(left_by_draw(tickets, pointer), most)
+
+  run = run_at(tickets, pointer)
+  a_draw_cuts_out_its_run(tickets, pointer, run, tickets.size)
+  left = left_by_draw(tickets, pointer)
+  prove every start in 0..left.size { not is_lucky_stretch(left, start, most + 1) } by {
+    wrapped = max(run.start + run.length - tickets.size, 0)
+    was_at = if wrapped + start < run.start { wrapped + start } else { start + run.length }
+    prove not is_lucky_stretch(tickets, was_at, most + 1)
+  }
 }

@@ -1,7 +1,7 @@
 // Par is the most that a wheel can score without going over its limit, if it has one. It's found by
 // trying every order of draws.
 import ./family { Family }
-import ./limit { breaks_limit, is_over_limit }
+import ./limit { a_lucky_draw_is_safe, breaks_limit, is_over_limit }
 import ./wheel { after_draw, are_joined, left_by_draw, points_for }
 
 // The total for a game in which the pointer stops on each of these tickets in turn. A stop that
@@ -106,6 +106,7 @@ pub fn best_stop(tickets: List<Family>, limit: Size?) -> Int {
   // There's always a draw that he wouldn't stop, and this is one.
   claim is_over_limit(tickets, limit) or not is_over_limit(left_by_draw(tickets, result), limit)
 
+  proof some_draw_is_safe(tickets, limit)
   var search = Search { limit }, best = 0
   for pointer in 1..tickets.size {
     invariant 0 <= best < pointer and search.limit == limit
@@ -116,6 +117,30 @@ pub fn best_stop(tickets: List<Family>, limit: Size?) -> Int {
   }
 
   best
+}
+
+// A draw that's stopped counts 0, and any other counts more.
+proof fn some_draw_is_safe(tickets: [Family], limit: Size?) {
+  require 0 < tickets.size <= Size.max_items()
+  claim is_over_limit(tickets, limit) or best_score(tickets, limit) > 0
+
+  if is_over_limit(tickets, limit) { return }
+  pointer = tickets.find(:luckhurst) else 0
+  left = left_by_draw(tickets, pointer)
+  if limit is some(most) {
+    if tickets[pointer] == :luckhurst {
+      a_lucky_draw_is_safe(tickets, pointer, most)
+    } else {
+      prove every ticket in left { ticket != :luckhurst }
+    }
+  }
+
+  prove not is_over_limit(left, limit)
+  prove after_draw(tickets, pointer).size < tickets.size
+  prove left.size < tickets.size
+  prove (tickets.size - left.size) * (tickets.size - left.size) > 0
+  prove best_from(tickets, limit, pointer) > 0
+  no_stop_beats_best(tickets, limit, pointer, tickets.size)
 }
 
 pub proof fn no_game_beats_par(tickets: [Family], limit: Size?, stops: [Int]) {

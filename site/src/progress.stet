@@ -53,6 +53,7 @@ pub fn Progress.replay(self, is_watched: Bool = false) -> Season {
     invariant season.is_watched == is_watched
 
     if fair > 0 {
+      prove if @is_playable(is_watched) { season.raffle.is_over() }
       if not season.raffle.is_over() or season.next_fair() is none { break }
       season.move_on()
     }
@@ -61,6 +62,7 @@ pub fn Progress.replay(self, is_watched: Bool = false) -> Season {
       invariant season.year == @year and season.earlier.size == fair
       invariant stops_of(season.raffle.draws) == stops[..turn] and season.is_watched == is_watched
 
+      prove if @is_playable(is_watched) { not season.raffle.is_stopped }
       if season.raffle.is_stopped or not (0 <= pointer < season.raffle.tickets.size) {
         return season
       }

@@ -98,4 +98,23 @@ pub fn after_draw(tickets: [Family], pointer: Int) -> List<Family> {
   left
 }
 
+// A draw cuts one stretch out of the wheel, or else both of its ends.
+pub proof fn a_draw_cuts_out_its_run(tickets: [Family], pointer: Int, run: Run, upto: Int) {
+  require 0 <= pointer < tickets.size and 0 <= upto <= tickets.size
+  require run.start < tickets.size and 1 <= run.length <= tickets.size
+  require every i in 0..tickets.size {
+    run.covers(i, tickets.size) == are_joined(tickets, pointer, i)
+  }
+
+  spec end = run.start + run.length
+  spec kept = range_list(0, upto).filter(i => not are_joined(tickets, pointer, i))
+  claim kept.map(i => tickets[i])
+    == tickets[min(max(end - tickets.size, 0), upto)..min(run.start, upto)]
+      + tickets[min(end, upto)..upto]
+
+  decreases upto
+
+  if upto > 0 { a_draw_cuts_out_its_run(tickets, pointer, run, upto - 1) }
+}
+
 pub fn points_for(run_length: Int) -> Int { run_length * run_length }
