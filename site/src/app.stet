@@ -18,6 +18,9 @@ with Speaker = WebAudio {}
 claim never uses Season.draw except [game.work_wheel, Progress.replay]
 claim never uses Raffle.draw except [Season.draw, Raffle.played_perfectly]
 
+// Only a move in a game saves it, so switching between the two writes over neither.
+claim never uses game.save except [game.work_wheel, game.restart_fair, game.move_on]
+
 // No handler or task wipes a rosette unless it has just asked, and been told to.
 claim before Season.restart_fair(wiped) {
   wiped.raffle.rosette() is none or dialog.confirm returned true

@@ -101,10 +101,15 @@ pub proof fn stops_decide_the_raffle(one: Raffle, other: Raffle) {
   claim one == other
 }
 
-pub fn Raffle.is_over(self) -> Bool { @tickets.is_empty() or @is_stopped }
+pub fn Raffle.is_over(self) -> Bool {
+  claim result == (@tickets.is_empty() or is_over_limit(@tickets, @limit))
+
+  @tickets.is_empty() or @is_stopped
+}
 
 // What the raffle counts for in the year.
 pub fn Raffle.final_score(self) -> Int {
+  claim result == if is_over_limit(@tickets, @limit) { 0 } else { @score }
   claim 0 <= result <= @par
 
   if @is_stopped { 0 } else { @score }
@@ -120,6 +125,12 @@ pub fn Raffle.streak(self) -> Int {
 
 // If the raffle was stopped, the parish assumes that they'd have won with every ticket at once.
 pub fn Raffle.suspected_streak(self) -> Int {
+  claim if is_over_limit(@tickets, @limit) {
+    result == @dealt.count(it => it == :luckhurst)
+  } else {
+    result == @streak()
+  }
+
   if @is_stopped { @dealt.count(it => it == :luckhurst) } else { @streak() }
 }
 
