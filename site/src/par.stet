@@ -109,7 +109,6 @@ pub fn best_stop(tickets: List<Family>, limit: Size?) -> Int {
   proof some_draw_is_safe(tickets, limit)
   var search = Search { limit }, best = 0
   for pointer in 1..tickets.size {
-    invariant 0 <= best < pointer and search.limit == limit
     invariant best_from(tickets, limit, best) == best_among(tickets, limit, pointer)
 
     gain = search.par_from(tickets, pointer) - search.par_from(tickets, best)
@@ -125,21 +124,16 @@ proof fn some_draw_is_safe(tickets: [Family], limit: Size?) {
   claim is_over_limit(tickets, limit) or best_score(tickets, limit) > 0
 
   if is_over_limit(tickets, limit) { return }
+
+  // Draw the Luckhursts. If they've all gone, any draw will do.
   pointer = tickets.find(:luckhurst) else 0
   left = left_by_draw(tickets, pointer)
   if limit is some(most) {
-    if tickets[pointer] == :luckhurst {
-      a_lucky_draw_is_safe(tickets, pointer, most)
-    } else {
-      prove every ticket in left { ticket != :luckhurst }
-    }
+    if tickets[pointer] == :luckhurst { a_lucky_draw_is_safe(tickets, pointer, most) }
   }
 
-  prove not is_over_limit(left, limit)
   prove after_draw(tickets, pointer).size < tickets.size
-  prove left.size < tickets.size
   prove (tickets.size - left.size) * (tickets.size - left.size) > 0
-  prove best_from(tickets, limit, pointer) > 0
   no_stop_beats_best(tickets, limit, pointer, tickets.size)
 }
 

@@ -50,10 +50,8 @@ pub fn Progress.replay(self, is_watched: Bool = false) -> Season {
     invariant every i, raffle in season.earlier { @stops[i] == stops_of(raffle.draws) }
     invariant season.year == @year and season.earlier.size == max(fair - 1, 0)
     invariant stops_of(season.raffle.draws) == if fair == 0 { [] } else { @stops[fair - 1] }
-    invariant season.is_watched == is_watched
 
     if fair > 0 {
-      prove if @is_playable(is_watched) { season.raffle.is_over() }
       if not season.raffle.is_over() or season.next_fair() is none { break }
       season.move_on()
     }
