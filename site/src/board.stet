@@ -26,7 +26,7 @@ pub view Board() {
         <p>
           "Join up runs, but never leave " <b>"more than {limit}"</b> " "
           <strong>"gold Luckhurst tickets"</strong>
-          " in a row, or he'll stop the raffle. Any family's run scores its length squared."
+          " in a row, or you'll be stopped. Any family's run scores its length squared."
         </p>
       } else {
         <p>

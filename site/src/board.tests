@@ -15,7 +15,7 @@ test "the board starts with par and the instructions" {
 
 test "with the Constable watching, the instructions give his limit" {
   expect open_watched("[[0],[]]").texts(css(".record")) == [
-    "Join up runs, but never leave more than 5 gold Luckhurst tickets in a row, or he'll stop the raffle. Any family's run scores its length squared.",
+    "Join up runs, but never leave more than 5 gold Luckhurst tickets in a row, or you'll be stopped. Any family's run scores its length squared.",
   ]
 }
 

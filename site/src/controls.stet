@@ -147,7 +147,7 @@ view Help() {
     <p>
       if game.season.is_watched {
         "Look at what each gap will join before you close it. Take the gold Luckhurst tickets in "
-        "helpings that fit his sign, and let the other families' runs grow as long as they like."
+        "helpings that fit the Constable's sign, and let other runs grow as long as they like."
       } else {
         "Clear away the other families first, and the gold Luckhurst tickets join up. If a family is "
         "on both sides of another, take the middle one first, and they'll join up too."

@@ -112,7 +112,7 @@ test "the help explains the Constable in both games, and gives each its own advi
     expect tab.has_text(role(:dialog), words) != is_watched
   }
 
-  for words in ["in helpings that fit his sign", "in which to get past the law."] {
+  for words in ["in helpings that fit the Constable's sign", "in which to get past the law."] {
     expect tab.has_text(role(:dialog), words) == is_watched
   }
 }

@@ -25,7 +25,7 @@
   transition: left 0.25s;
 }
 
-ul { display: grid; grid-template-columns: repeat(5, 1fr); gap: 0.25rem; margin: 0.6rem 0 0; padding: 0 }
+ul { display: grid; grid-template-columns: repeat(5, 1fr); align-items: end; gap: 0.25rem; margin: 0.6rem 0 0; padding: 0 }
 li { display: grid; justify-items: center; margin: 0; line-height: 1.2 }
 b { font: bold clamp(0.8rem, 1.5vw, 1.05rem) var(--font-heading) }
 small { color: var(--ink); font-size: 0.8rem }
