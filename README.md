@@ -30,7 +30,7 @@ Your game is saved in the browser. Everybody begins in 1953, and gets the same w
 - With Sound on, any key, click or tap that works the wheel resumes audio that the browser has suspended. The notes that were missed aren't played late.
 - On any screen from 320 pixels each way, the board's figures and labels stay inside its frame, the toolbar fits, and the families' names don't overlap.
 - A year's wheels never change. A saved game is only its year and where the pointer stopped, so changing a deal would change people's games.
-- The limits for rosettes, news and moods are each written here, in the code and in a claim, so one has to be changed in all three.
+- The limits for rosettes, news and moods are each written here, in the code and in a claim, so one has to be changed in all three. The Constable's limit repeats the one for news.
 - A damaged save is played back as far as it makes sense, or else begins 1953, without a word. The next draw saves over it.
 - Beginning a new year replaces the old one, without asking.
 - When a gap closes, the pointer is left on the line between two tickets. A press in that very frame draws whichever of them the hub names.
@@ -42,14 +42,14 @@ The watched game plays by the rules above, except for these.
 - **The switch** is off at first, and is remembered and shared between tabs. Each game has its own year, fairs and save, and nothing that's done in one changes the other. Switching pauses, draws nothing and loses nothing, even during a count.
 - **The limit** is the longest Luckhurst run that wouldn't make the news: 4, 5, 7, 9 and 11 tickets at the five fairs. If a wheel is dealt with a longer one, the longest sets its limit. Other families have none. His sign is in view whenever the wheel is, and covers no ticket.
 - **He stops a raffle** exactly when a draw leaves a Luckhurst run over the limit, across the seam or not. That draw removes its run and scores as ever, and nothing more is drawn, even by playing back a save. Until then there's always a way to finish without being stopped, and nothing warns you of the other ways.
-- After the count, the still wheel stays for two seconds with that run marked, while he says how long it is. Presses do nothing, though a restart works. Then the newsletter comes, with its usual first second. Reloading or switching back goes straight to it.
+- After the count, the still wheel stays for two seconds with that run marked, while he says how long it is, in words that cover the big button. Presses do nothing, though a restart works. Then the newsletter comes, with its usual first second. Reloading or switching back goes straight to it.
 - **A stopped fair** has no rosette, and counts 0 in the newsletter and the year's total. It adds to suspicion as if the Luckhursts had won with every ticket at once, but its streak in the annual report is what they really won. You can go on from it, or restart it without a question, which takes that suspicion away.
 - **Par** is the most that the wheel can score without being stopped. Rosettes, "Still possible", costs, Tips and "One way to make par" all go by it. The draw that gets you caught costs all that was still possible, which falls to 0.
-- **The words** are this game's own. They treat getting past him as a triumph, whatever the score, and never say to save the Luckhursts for last. The verdict goes by how many fairs he stopped, and says so. The annual report and the copied results mark those fairs, and say that he was watching.
+- **The words** are this game's own, and Granny remarks on every Luckhurst draw. They treat getting past him as a triumph, whatever the score, and never say to save the Luckhursts for last. The verdict goes by how many fairs he stopped, and says so. The annual report and the copied results mark those fairs, and say that he was watching.
 
 ## What's proved
 
-These hold for every wheel and every game, in the functions that make the rules. They're about calls that return, so they don't rule out a panic.
+These hold for every wheel and every game, watched or not, in the functions that make the rules. They're about calls that return, so they don't rule out a panic.
 
 **A draw**
 - It leaves just the tickets that aren't in the pointer's run, in their order. It takes at least one ticket, and none from another family.
@@ -57,7 +57,7 @@ These hold for every wheel and every game, in the functions that make the rules.
 
 **A press**
 - On a turning wheel, it makes one draw, of the ticket whose equal share of the circle holds the wheel's angle. The draw doesn't move the wheel, and a save follows it.
-- On a still wheel, it only starts the wheel. During the count, or once the wheel is empty, it draws nothing.
+- On a still wheel, it only starts the wheel. During the count, or once the wheel is empty or the raffle stopped, it draws nothing.
 - Nothing else on the page draws from your wheel, except playing back a saved game.
 
 **A finger on the wheel**
@@ -69,14 +69,21 @@ These hold for every wheel and every game, in the functions that make the rules.
 The claims on a press, a finger and a restart rest on Stet's model of a page, which is experimental. They start from a press and an angle. That the wheel is painted at that angle is only tested. So is what counts as a press, a hold, a swipe or a pinch, and that a pause or a restart ends a hold.
 
 **Par**
-- No order of draws beats par, and some order makes it.
-- "Still possible" is the score plus the best that the remaining tickets allow, and the costs of the slips add up to its distance from par.
-- The stop that's chosen for a tip loses nothing, and the game that's worked out for "one way to make par" does make par. Putting the star on that stop is only tested.
+- No order of draws that isn't stopped beats par, and some such order makes it.
+- "Still possible" is the score plus the best that the remaining tickets allow, or 0 once the raffle is stopped, and the costs of the slips add up to its distance from par.
+- The stop that's chosen for a tip loses nothing, and the game that's worked out for "one way to make par" does make par, without being stopped. Putting the star on that stop is only tested.
+
+**The Constable**
+- His limit is the longest run that's short of two thirds of the Luckhursts' tickets, or the longest of theirs that's dealt if that's longer. He's at every fair of a watched year, and at none of an ordinary one.
+- A raffle is stopped exactly when a draw leaves a Luckhurst run over the limit, across the seam or not. No raffle ever has a draw after that one, even from a save.
+- Until then there's always a draw that he wouldn't stop, and the stop that's chosen for a tip is one. So the wheel can always be emptied.
+- A stopped fair has no rosette and a final score of 0, and is suspected of a streak of all the Luckhursts' tickets. Adding up the year's total is only tested.
+- A draw, a restart or moving on never turns one game into the other, and only those three save a game, so switching doesn't. That each is saved in its own place, and that a switch brings up the right one, are only tested.
 
 **The year**
-- Each fair is played on the wheel that's dealt for it in that year, and can't be left until that wheel is empty. A restart puts back just this fair's tickets. What's dealt is only tested.
+- Each fair is played on the wheel that's dealt for it in that year, and can't be left until that wheel is empty or the raffle is stopped. A restart puts back just this fair's tickets. What's dealt is only tested.
 - Rosettes, suspicion, the parish's mood and whether a streak makes the news follow the rules above, right up to their limits.
-- Colonel Pike never remarks on a draw that took under two thirds of the Luckhursts' tickets. That he does speak of a longer one is only tested.
+- Colonel Pike never remarks on a draw that took under two thirds of the Luckhursts' tickets. That he does speak of a longer one, in the ordinary game, is only tested.
 - Playing back a game's year and stops gives that very game, with the same wheels, draws and scores. That's within one version of the page. Writing them to the browser and reading them back are only tested.
 
 **Speed**
@@ -86,13 +93,15 @@ The claims on a press, a finger and a restart rest on Stet's model of a page, wh
 
 - That a press draws the ticket that's painted under the pointer. Page tests read the drawing, and press just either side of a run's edge, either side of the seam, and in the frame in which a gap closes, on wheels of up to 36 tickets. One checks the drawing against Chromium's own layout.
 - The wheel's real speed, after each of the largest wheel's draws, with and without Slow.
-- That following the star makes par, on each of 1953's wheels.
+- That following the star makes par, on each of 1953's wheels, in both games.
 - Dealing. The wheels of the first thousand years are pinned, and so is the meaning of one saved game.
 - That the scoreboard, the crowd and the newsletter show the right figures, and the choice of words. Every remark, headline, letter and verdict is read back.
+- The switch: during a count, between tabs, and when nothing can be saved.
+- The Constable's sign, his words, the marked run and their two seconds.
 - The newsletter's first second, and the question's focus, keys and closing.
 - That a press resumes suspended sound, with a stand-in for the browser's audio.
 - Saving, reloading, damaged saves, two tabs at once, a tab that has been asleep, held keys, several fingers at once, and where the toolbar leaves the focus.
-- That the wheel and its button are in view and stay put, and that the board's contents are inside its frame, on screens from 320 pixels each way.
+- That the wheel and its button are in view and stay put, that the board's contents are inside its frame, that the toolbar and the families' names fit, and that the Constable and his words are in view and cover no ticket, on screens from 320 pixels each way.
 
 The browser's own audio is only checked to play without errors, and nobody has listened to it. No test has a pen, a long press's menu, or a swipe that the browser doesn't cancel by itself.
 
@@ -102,11 +111,11 @@ A saved game's stops are checked as they're played back, and it's cut short at t
 
 ## The code
 
-It's all in site/src, where a file's tests and styles have the same name as it does.
+It's all in site/src, where a file's tests and styles have the same name as it does. The tests of swapping games are in switch.tests.
 
 | Files | What they have |
 |-|-|
-| wheel, par, raffle, spin | The rules of one raffle |
+| wheel, limit, par, raffle, spin | The rules of one raffle |
 | family, fair, season, progress | The year's fairs, and what's saved |
 | sectors, award | The wheel's geometry, and the animation of a draw |
 | gossip, report | What the village says and prints |
