@@ -10,7 +10,7 @@ It's a page of HTML and SVG, written in Stet. Stet's pages are experimental, and
 
 ## How to play
 
-Press Space, the wheel or the big button to spin, and again to draw. P pauses, R restarts the fair, and ? opens the help. **Slow** halves the speed, and **Tips** marks a best run to draw next. Neither affects your score. **Constable** swaps to a second game on the same wheels, in which the Luckhursts can be caught.
+Press Space, the wheel or the big button to spin, and again to draw. P pauses, R restarts the fair, Y or the year on the scoreboard restarts from any year, and ? opens the help. **Slow** halves the speed, and **Tips** marks a best run to draw next. Neither affects your score. **Constable** swaps to a second game on the same wheels, in which the Luckhursts can be caught.
 
 Your game is saved in the browser. Everybody begins in 1953, and gets the same wheels in the same year, so results can be compared.
 
@@ -21,7 +21,7 @@ Your game is saved in the browser. Everybody begins in 1953, and gets the same w
 - A finger that lands on the turning wheel stops it dead, and draws that run when it lifts. If it scrolls instead, or a second finger joins it anywhere, nothing is drawn and the game is paused. A tap starts a still wheel, and a swipe or pinch leaves it still. Moving over 16 pixels is a swipe, even with nothing to scroll, and a pen counts as a finger.
 - So a touch draws at most once, and only the run that was under the pointer as the finger landed. Lifting does nothing if it landed during the count, or if another press, a pause or a restart came in between.
 - For the first second after a fair's last count ends, a click or tap on the newsletter's buttons does nothing. The keyboard works them at once.
-- A restart never wipes a rosette unless you've answered "Start again" for that very result. Once a fair's wheel is empty and it has earned one, even during the last count, R, Restart and "Try this wheel again" first ask "Give back the rosette?". "Keep it" has the focus, and Escape keeps it too. Keys do nothing to the game behind the question, and it closes if another tab changes the game. Any other fair restarts at once.
+- A restart never wipes a rosette unless you've answered "Start again" for that very result. Once a fair's wheel is empty and it has earned one, even during the last count, R, Restart and "Try this wheel again" first ask "Give back the rosette?". "Keep it" has the focus, and Escape keeps it too. Keys do nothing to the game behind the question, and it closes if another tab changes the game. Any other fair restarts at once. Restarting from a year wipes every fair so far, so it asks if any of them has a rosette.
 - A run scores its length squared.
 - The wheel quickens with each draw, and each fair starts at the same speed. That's 9 turns a minute, and each draw adds 2.
 - Par is the most that the wheel's actual tickets can score, so it can be matched but not beaten. Rosettes go to 100%, 90% and 65% of par.
@@ -32,8 +32,18 @@ Your game is saved in the browser. Everybody begins in 1953, and gets the same w
 - A year's wheels never change. A saved game is only its year and where the pointer stopped, so changing a deal would change people's games.
 - The limits for rosettes, news and moods are each written here, in the code and in a claim, so one has to be changed in all three. The Constable's limit repeats the one for news.
 - A damaged save is played back as far as it makes sense, or else begins 1953, without a word. The next draw saves over it.
-- Beginning a new year replaces the old one, without asking.
+- Going on to a new year from the last newsletter replaces the old one, without asking.
 - When a gap closes, the pointer is left on the line between two tickets. A press in that very frame draws whichever of them the hub names.
+
+## Restarting from a year
+
+- The year on the scoreboard is a button. It pauses the game and asks "Restart from which year?", and so does Y, which works at the newsletter too. The box holds this game's year, selected.
+- A year is four of the digits 0 to 9, from 1953 to 9999, and spaces round it are ignored. For anything else the dialog stays open with what you typed, and says "The parish records run from 1953 to 9999." Playing on from 9999 reaches 10000, which can't be chosen.
+- The restart puts the game that you're playing, ordinary or watched, at Easter of that year, and saves it. The wheel is full and still, and score and suspicion are 0. You may choose the year that you're in.
+- If any fair of the year that you're leaving has a rosette, "Give back the rosette?" comes next, and says how many there are. Only "Start again" restarts, and "Keep it" cancels.
+- A year that you choose has the same wheels, limits and pars as when it's reached by playing, and leads on to the next.
+- A year that's refused or cancelled changes no game and no save. Cancel, Escape or a click outside leaves the game where it was, paused.
+- Keys do nothing to the game behind the dialog, though a count or the Constable's words run to their end. It closes if another tab changes the game, and fits any screen from 320 pixels each way.
 
 ## With the Constable watching
 
