@@ -2,6 +2,7 @@
 import ./fair { Fair }
 import ./raffle { Raffle, stops_of }
 import ./wheel { left_by_draw, points_for }
+import ./year { Year }
 
 pub const first_year = 1953
 
@@ -51,6 +52,8 @@ pub fn Season.par(self) -> Int { @raffles().sum(raffle => raffle.par) }
 
 pub fn Season.fairs_stopped(self) -> Int { @raffles().count(raffle => raffle.is_stopped) }
 
+pub fn Season.rosettes(self) -> Int { @raffles().count(raffle => raffle.rosette() is not none) }
+
 // Whether one draw, with the pointer on this ticket, is all that has happened between two seasons.
 pub spec fn is_one_draw_on(now: Season, was: Season, pointer: Int) -> Bool {
   require 0 <= pointer < was.raffle.tickets.size
@@ -78,6 +81,14 @@ pub fn Season.restart_fair(edit self) {
   claim @raffle.draws.is_empty() and @year == old @year and @is_watched == old @is_watched
 
   @raffle = Raffle(@raffle.dealt, is_watched: @is_watched)
+}
+
+// Wipes every fair so far, and begins this year's Easter.
+pub fn Season.restart_from(edit self, year: Year) {
+  claim @year == year and @is_watched == old @is_watched and @earlier.is_empty()
+  claim @raffle.draws.is_empty() and @raffle.tickets == @raffle.dealt and @raffle.score == 0
+
+  self = Season(year, is_watched: @is_watched)
 }
 
 // Once the raffle is over, goes to the next fair, or from the last one to a new year.

@@ -49,3 +49,36 @@ test "he can stop every fair of a year, and is still watching in the next" {
   season.move_on()
   expect (season.year, season.suspicion()) == (1954, 0) and season.raffle.limit == 4
 }
+
+test "a year that's chosen is the very one that's reached by playing, and leads on to the next" {
+  is_watched = each(false, true)
+  var reached = season_after("bbbbb", is_watched: is_watched)
+  var chosen = season_after("Pb", is_watched: is_watched)
+  reached.move_on()
+  chosen.restart_from(1954)
+  for _ in Fair.all {
+    expect chosen == reached
+    play_badly(edit chosen)
+    play_badly(edit reached)
+    chosen.move_on()
+    reached.move_on()
+  }
+
+  expect (chosen.year, chosen.is_watched) == (1955, is_watched)
+}
+
+test "the last year that can be chosen leads on too" {
+  var season = Season(1953)
+  season.restart_from(9999)
+  for _ in Fair.all {
+    play_badly(edit season)
+    season.move_on()
+  }
+
+  expect season == Season(10_000)
+}
+
+test "a year's rosettes include those from its earlier fairs" {
+  (plays, rosettes) = each(("", 0), ("xx", 0), ("Px", 1), ("xP", 1), ("PxP", 2))
+  expect season_after(plays, is_watched: true).rosettes() == rosettes
+}
