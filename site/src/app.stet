@@ -19,7 +19,12 @@ claim never uses Season.draw except [game.work_wheel, Progress.replay]
 claim never uses Raffle.draw except [Season.draw, Raffle.played_perfectly]
 
 // Only a move in a game saves it, so switching between the two writes over neither.
-claim never uses game.save except [game.work_wheel, game.restart_fair, game.move_on]
+claim never uses game.save except [
+  game.work_wheel,
+  game.restart_fair,
+  game.restart_from,
+  game.move_on,
+]
 
 // No handler or task wipes a rosette unless it has just asked, and been told to.
 claim before Season.restart_fair(wiped) {
@@ -28,7 +33,12 @@ claim before Season.restart_fair(wiped) {
 
 // And what it wipes is the very result that it asked about.
 claim before Season.restart_fair(wiped) {
-  wiped.raffle.rosette() is none or controls.gives_back_rosette(wiped) returned true
+  wiped.raffle.rosette() is none or controls.gives_back_rosette(wiped, _) returned true
+}
+
+// A restart from a year wipes the earlier fairs too, so it asks about their rosettes as well.
+claim before Season.restart_from(wiped, _) {
+  wiped.rosettes() == 0 or controls.gives_back_rosette(wiped, _) returned true
 }
 
 // The newsletter and the wheel replace each other, and each has to start at its top.

@@ -6,21 +6,26 @@ import ./game
 import ./options
 import ./raffle { Rosette }
 import ./season { Season }
+import ./year { Year }
+import ./year_dialog { YearDialog }
 
-type Control = press | pause | restart | help
+type Control = press | pause | restart | year | help
 
 var listener = shortcuts.Listener()
 var is_help_open = false
+var is_choosing_year = false
 
 live commands = [
   Command { id: Control.press, label: "Spin or stop the wheel", keys: "space" },
   Command { id: Control.pause, label: "Pause to think", keys: "p" },
   Command { id: Control.restart, label: "Restart this fair", keys: "r" },
+  Command { id: Control.year, label: "Restart from any year", keys: "y" },
   Command { id: Control.help, label: "How to play", keys: "?" },
 ]
 
 pub fn hear_key(event: KeyEvent) {
-  if restart_fair.running or (game.is_news_out and event.key == " ") { return }
+  is_asking = restart_fair.running or @is_choosing_year or restart_from.running
+  if is_asking or (game.is_news_out and event.key == " ") { return }
   control = @listener.press(event, @commands) else return
 
   // Holding Space mustn't draw run after run.
@@ -32,6 +37,7 @@ fn use(control: Control) {
     :press => game.press()
     :pause => game.pause()
     :restart => restart_fair()
+    :year => ask_for_year()
     :help => {
       game.pause()
       @is_help_open = true
@@ -48,14 +54,41 @@ pub action restart_fair() {
     game.restart_fair()
   } else {
     on_exit(() => return_focus())
-    if await gives_back_rosette(seen) { game.restart_fair() }
+    if await gives_back_rosette(seen, "") { game.restart_fair() }
   }
 }
 
+pub fn ask_for_year() {
+  game.pause()
+  @is_choosing_year = true
+}
+
+fn close_year_dialog() {
+  @is_choosing_year = false
+  return_focus()
+}
+
+action restart_from(year: Year) {
+  skip if running
+
+  @is_choosing_year = false
+  on_exit(() => return_focus())
+
+  // The year was chosen in place of the game on the screen, and not one that's been saved since.
+  seen = game.season
+  game.read_again()
+  if game.season != seen { return }
+
+  rosettes = seen.rosettes()
+  detail = "You've won {rosettes.with_noun("rosette", "rosettes")} in {seen.year}, and this wipes the whole year."
+  if rosettes == 0 or await gives_back_rosette(seen, detail) { game.restart_from(year) }
+}
+
 // An answer is only good for the game that it was asked about.
-fn gives_back_rosette(season: Season) -> Bool {
+fn gives_back_rosette(season: Season, detail: Str) -> Bool {
   is_given = await dialog.confirm(
     "Give back the rosette?",
+    detail: detail,
     accept: "Start again",
     decline: "Keep it",
     is_destructive: true,
@@ -64,11 +97,13 @@ fn gives_back_rosette(season: Season) -> Bool {
   is_given and game.season == season
 }
 
-// Only another tab can change the game while the question is open.
+// Only another tab can change the game while a question is open.
 task withdraw_question {
   restart on game.season
 
   restart_fair.stop()
+  restart_from.stop()
+  if @is_choosing_year { close_year_dialog() }
 }
 
 fn focus_game() {
@@ -125,6 +160,13 @@ pub view Toolbar() {
     <Tool icon={icons.circle_question_mark} label="Help" on.click={use(:help)}/>
   </div>
   if @is_help_open { <Help/> }
+  if @is_choosing_year {
+    <YearDialog
+      year={game.season.year}
+      on.choose={restart_from(value)}
+      on.close={close_year_dialog()}
+    />
+  }
 }
 
 view Tool(icon: icons.Drawing, label: Str, ...button) {

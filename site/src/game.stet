@@ -8,6 +8,7 @@ import ./season { Season, is_one_draw_on }
 import ./sectors { lay_out }
 import ./sound
 import ./spin { Angle, middle_of, speed_after, ticket_under, turned }
+import ./year { Year }
 
 // After a stall, the wheel carries on from about where it was last seen.
 const longest_frame = 100.0
@@ -118,6 +119,12 @@ pub fn pause() {
 
 pub fn restart_fair() {
   @season.restart_fair()
+  save()
+  reset_wheel()
+}
+
+pub fn restart_from(year: Year) {
+  @season.restart_from(year)
   save()
   reset_wheel()
 }
