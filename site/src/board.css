@@ -20,6 +20,21 @@ dd { margin: 0; font: bold 2.1rem / 1.1 var(--font-heading); font-variant-numeri
 .score dd, strong { color: var(--gold) }
 .record { min-height: 4.2rem; font-size: 1rem; line-height: 1.4 }
 
+.year {
+  height: auto;
+  min-height: 1.75rem;
+  padding: 0 0.45rem;
+  border: 2px solid var(--ink);
+  border-radius: 0.5rem;
+  background: var(--paper);
+  color: var(--ink);
+  font: bold 0.9rem var(--font-sans);
+  vertical-align: baseline;
+}
+
+.year:hover { background: white }
+.year:focus-visible { outline-color: var(--gold) }
+
 .draws { display: flex; flex-wrap: wrap; gap: 0.35rem; margin: 0; padding: 0; list-style: none }
 .draws li { display: flex; flex-wrap: wrap; align-items: center; margin: 0; font: bold 0.9rem var(--font-sans) }
 .draws small { padding: 0.15rem 0.35rem; border-radius: 0 4px 4px 0; background: var(--red); color: white }

@@ -1,4 +1,5 @@
 // The chalkboard beside the wheel.
+import ./controls
 import ./crest { Crest }
 import ./fair { Fair }
 import ./game
@@ -11,7 +12,7 @@ pub view Board() {
   <section class="board" aria-label="Scoreboard">
     <header>
       <h2>{fair.title}</h2>
-      <p>"{game.season.year} · fair {Int(fair) + 1} of {Fair.all.size}"</p>
+      <p><YearButton/> " · fair {Int(fair) + 1} of {Fair.all.size}"</p>
     </header>
     <dl>
       <div class="score"><dt>"Score"</dt><dd>"{game.raffle.score}"</dd></div>
@@ -39,6 +40,19 @@ pub view Board() {
     </div>
     <Suspicion/>
   </section>
+}
+
+// Space works the button that has the focus, and not the wheel.
+view YearButton() {
+  <button
+    class="year"
+    title="Restart from any year"
+    aria-haspopup="dialog"
+    on.keydown={if event.key == " " { event.stop_propagation() }}
+    on.click={controls.ask_for_year()}
+  >
+    "{game.season.year}"
+  </button>
 }
 
 // Each draw is shown as a ticket stub, with what it cost if it was a slip.

@@ -1,4 +1,4 @@
-import test_tabs { BoundingBox, css }
+import test_tabs { BoundingBox, css, role }
 import ./player { christmas_after, open_game, open_watched, play, saved_game }
 
 with test_tabs
@@ -36,6 +36,17 @@ fn is_framed(part: BoundingBox, board: BoundingBox) -> Bool {
     and part.x + part.width <= board.x + board.width - 8.0
     and board.y + 8.0 <= part.y
     and part.y + part.height <= board.y + board.height - 8.0
+}
+
+test "the year's button is inside the frame, and large enough to press" {
+  set_time_limit(120s)
+  tab = open_game()
+  for (width, height) in [(320, 320), (480, 320), (390, 664), (1280, 800)] {
+    tab.resize(width, height)
+    button = tab.bounding_box(role(:button, "1953"))
+    expect is_framed(button, tab.bounding_box(css(".board")))
+    expect min(button.width, button.height) >= 24.0
+  }
 }
 
 test "the last figure is inside the frame on a small phone held sideways" {

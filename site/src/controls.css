@@ -10,7 +10,7 @@
 
 .tool:hover { background: white }
 .tool[aria-pressed="true"] { background: var(--ink); color: var(--gold) }
-.help { max-width: min(34rem, 100vw - 2rem); background: var(--paper) }
+.help { width: 34rem; max-width: min(34rem, 100vw - 2rem); background: var(--paper) }
 .help h2 { font: bold 1.7rem var(--font-heading); outline: none }
 .help p { margin-block: 0.5rem; color: var(--ink); font-size: 1rem }
 

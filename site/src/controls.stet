@@ -81,7 +81,12 @@ action restart_from(year: Year) {
 
   rosettes = seen.rosettes()
   detail = "You've won {rosettes.with_noun("rosette", "rosettes")} in {seen.year}, and this wipes the whole year."
-  if rosettes == 0 or await gives_back_rosette(seen, detail) { game.restart_from(year) }
+  if rosettes == 0 or await gives_back_rosette(seen, detail) {
+    game.restart_from(year)
+
+    // On a phone, the year's button is a long way below the pointer.
+    Window.scroll("html", 0, 0)
+  }
 }
 
 // An answer is only good for the game that it was asked about.
@@ -209,6 +214,10 @@ view Help() {
       <b>"Constable"</b> " swaps to a second game with its own save, and back again. There, "
       "Constable Dunn stops the raffle if a draw leaves more Luckhurst tickets in a row than his "
       "sign allows, and that fair counts 0. Par is the most you can score without being stopped."
+    </p>
+    <p>
+      "Everybody gets the same wheels in the same year. To try a friend's, or have another go at "
+      "your own, press the " <b>"year"</b> " on the scoreboard."
     </p>
     <shortcuts.Sheet commands={@commands}/>
     <button class="primary" on.click={close_help()}>"Mum's the word"</button>

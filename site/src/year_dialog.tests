@@ -1,6 +1,7 @@
-import test_tabs { BrowserTab, css, role, wait }
+import test_tabs { BoundingBox, BrowserTab, css, role, wait }
 import ./player {
-  degrees_a_second, open_game, open_saved, open_watched, play, rotation, saved_game, wheel_on,
+  christmas_after, degrees_a_second, open_game, open_saved, open_watched, play, rotation,
+  saved_game, wheel_on,
 }
 
 with test_tabs
@@ -70,7 +71,9 @@ test "keys do nothing behind the dialog, and cancelling leaves the game paused w
   set_time_limit(120s)
   tab = open_game()
   play(tab, [0, 2])
-  tab.press("y")
+  expect tab.is_visible("Stop!")
+  if each(true, false) { tab.click("1953") } else { tab.press("y") }
+  expect tab.is_focused("Year") and tab.value("Year") == "1953"
   (held_at, saved) = (rotation(tab, ".face"), saves(tab))
   for key in ["space", "p", "r", "?", "y"] { tab.press(key) }
   tab.type("Year", "1960")
@@ -172,6 +175,32 @@ test "the dialog outlasts the last count, and keeps the focus from the newslette
   expect tab.is_focused(css("#newsletter"))
 }
 
+test "a key on the year's button opens the dialog, and holding it draws and restarts nothing" {
+  key = each("space", "enter")
+  tab = open_saved("[[0,2]]")
+  tab.press("space")
+  tab.focus("1953")
+  tab.key_down(key)
+  for _ in 0..3 { tab.key_repeat(key) }
+  tab.key_up(key)
+  expect tab.is_visible(title) and tab.stored(:local, "progress") == saved_game("[[0,2]]")
+}
+
+test "a double click on the year doesn't restart, even if that button comes up under it" {
+  set_time_limit(120s)
+  tab = open_game()
+  tab.resize(320, 480)
+  tab.store(:local, "progress", christmas_after(""))
+  tab.press("y")
+  wait(1s)
+  restart = tab.bounding_box("Restart at Easter")
+  tab.press("escape")
+  tab.scroll_by(css("html"), 0.0, tab.bounding_box("1953").y - restart.y)
+  expect tab.bounding_box("1953").overlaps(restart)
+  tab.double_click("1953")
+  expect tab.is_visible(title) and not tab.is_visible(question)
+}
+
 test "holding Y doesn't type over the year" {
   tab = open_game()
   tab.key_down("y")
@@ -262,8 +291,50 @@ test "a restart works even if it can't be saved" {
   expect_easter(tab, 1960, "LBBBLLTTTLLLPL", 68)
 }
 
-test "the help lists Y" {
+test "the help lists Y, and points out the year's button" {
   tab = open_game()
   tab.press("?")
   expect tab.has_text(role(:dialog), "Restart from any year")
+  expect tab.has_text(role(:dialog), "press the year on the scoreboard.")
+}
+
+fn is_inside(part: BoundingBox, whole: BoundingBox) -> Bool {
+  whole.x <= part.x
+    and part.x + part.width <= whole.x + whole.width
+    and whole.y <= part.y
+    and part.y + part.height <= whole.y + whole.height
+}
+
+// Returns where the dialog's parts are.
+fn expect_fit(tab: BrowserTab, screen: BoundingBox) -> List<BoundingBox> {
+  wait(1s)
+  frame = tab.bounding_box(css("dialog"))
+  parts = tab.bounding_boxes(css("dialog :is(h2, label, p, button)"))
+  expect is_inside(frame, screen) and parts.all(part => is_inside(part, frame))
+  expect parts.all(part => parts.count(other => part.overlaps(other)) == 1)
+  expect not tab.overflows_horizontally(css("html, dialog, dialog :is(h2, input, p, button)"))
+  parts
+}
+
+test "on any screen, the dialog and its refusal can be read, and the new wheel comes into view" {
+  set_time_limit(120s)
+  (width, height) = each((320, 320), (480, 320), (390, 664), (1280, 800))
+  screen = BoundingBox { x: 0.0, y: 0.0, width: F64(width), height: F64(height) }
+  tab = open_saved(each("[[0,2]]", "[[0,2,0,0],[]]"))
+  tab.resize(width, height)
+  tab.scroll_by(css("html"), 0.0, 2000.0)
+  tab.click("1953")
+  tab.type("Year", "1952")
+  tab.press("enter")
+  expect tab.is_visible(refusal) and expect_fit(tab, screen).size == 5
+  tab.type("Year", "1960")
+  tab.click("Restart at Easter")
+  if tab.is_visible(question) {
+    expect expect_fit(tab, screen).size == 4
+    tab.click("Start again")
+  }
+
+  wait(1s)
+  expect tab.is_visible("1960 · fair 1 of 5")
+  expect tab.bounding_boxes(css(".wheel, #lever")).count(part => is_inside(part, screen)) == 2
 }
