@@ -11,6 +11,7 @@ import ./scenery { Scenery }
 import ./season { Season }
 import ./speaker { Speaker, WebAudio }
 import ./stage { Stage }
+import ./year { parse_year }
 
 with Speaker = WebAudio {}
 
@@ -37,9 +38,14 @@ claim before Season.restart_fair(wiped) {
 }
 
 // A restart from a year wipes the earlier fairs too, so it asks about their rosettes as well.
+claim before Season.restart_from(wiped, _) { wiped.rosettes() == 0 or dialog.confirm returned true }
+
 claim before Season.restart_from(wiped, _) {
   wiped.rosettes() == 0 or controls.gives_back_rosette(wiped, _) returned true
 }
+
+// No handler or task restarts from a year unless it has just read that year, and accepted it.
+claim before Season.restart_from(_, chosen) { parse_year(_) returned some(chosen) }
 
 // The newsletter and the wheel replace each other, and each has to start at its top.
 task scroll_to_top {

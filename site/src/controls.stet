@@ -68,7 +68,7 @@ fn close_year_dialog() {
   return_focus()
 }
 
-action restart_from(year: Year) {
+pub action restart_from(year: Year) {
   skip if running
 
   @is_choosing_year = false
@@ -166,11 +166,7 @@ pub view Toolbar() {
   </div>
   if @is_help_open { <Help/> }
   if @is_choosing_year {
-    <YearDialog
-      year={game.season.year}
-      on.choose={restart_from(value)}
-      on.close={close_year_dialog()}
-    />
+    <YearDialog year={game.season.year} on.close={close_year_dialog()}/>
   }
 }
 

@@ -52,7 +52,12 @@ pub fn Season.par(self) -> Int { @raffles().sum(raffle => raffle.par) }
 
 pub fn Season.fairs_stopped(self) -> Int { @raffles().count(raffle => raffle.is_stopped) }
 
-pub fn Season.rosettes(self) -> Int { @raffles().count(raffle => raffle.rosette() is not none) }
+pub fn Season.rosettes(self) -> Int {
+  spec has_none_earlier = every raffle in @earlier { raffle.rosette() is none }
+  claim (result == 0) == (has_none_earlier and @raffle.rosette() is none)
+
+  @raffles().count(raffle => raffle.rosette() is not none)
+}
 
 // Whether one draw, with the pointer on this ticket, is all that has happened between two seasons.
 pub spec fn is_one_draw_on(now: Season, was: Season, pointer: Int) -> Bool {
@@ -89,6 +94,14 @@ pub fn Season.restart_from(edit self, year: Year) {
   claim @raffle.draws.is_empty() and @raffle.tickets == @raffle.dealt and @raffle.score == 0
 
   self = Season(year, is_watched: @is_watched)
+}
+
+// It makes no difference whether a year was chosen or reached by playing.
+pub proof fn the_year_decides_each_fair(one: Season, other: Season) {
+  require one.year == other.year and one.is_watched == other.is_watched
+  require one.earlier.size == other.earlier.size
+  claim one.raffle.dealt == other.raffle.dealt
+  claim one.raffle.limit == other.raffle.limit and one.raffle.par == other.raffle.par
 }
 
 // Once the raffle is over, goes to the next fair, or from the last one to a new year.

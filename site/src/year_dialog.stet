@@ -1,16 +1,17 @@
 // The dialog that asks for a year to restart from.
 import browser
 import widgets/dialog
+import ./controls
 import ./season { first_year }
-import ./year { Year, last_year, parse_year }
+import ./year { last_year, parse_year }
 
-pub view YearDialog(year: Int, on.choose: Year, on.close) {
+pub view YearDialog(year: Int, on.close) {
   var typed = "{year}"
   var is_refused = false
 
   fn submit() {
     if parse_year(@typed) is some(chosen) {
-      on.choose(chosen)
+      controls.restart_from(chosen)
     } else {
       @is_refused = true
       Window.focus("year")
