@@ -1,4 +1,4 @@
-import test_tabs { BoundingBox, BrowserTab, css, role, wait }
+import test_tabs { BoundingBox, BrowserTab, css, open_blank_tab, role, wait }
 import ./player {
   christmas_after, degrees_a_second, open_game, open_saved, open_watched, play, rotation,
   saved_game, wheel_on,
@@ -320,7 +320,10 @@ test "on any screen, the dialog and its refusal can be read, and the new wheel c
   set_time_limit(120s)
   (width, height) = each((320, 320), (480, 320), (390, 664), (1280, 800))
   screen = BoundingBox { x: 0.0, y: 0.0, width: F64(width), height: F64(height) }
-  tab = open_saved(each("[[0,2]]", "[[0,2,0,0],[]]"))
+  tab = open_blank_tab()
+  if each(false, true) { tab.add_touch_screen() }
+  tab.visit("/")
+  tab.store(:local, "progress", saved_game(each("[[0,2]]", "[[0,2,0,0],[]]")))
   tab.resize(width, height)
   tab.scroll_by(css("html"), 0.0, 2000.0)
   tab.click("1953")
