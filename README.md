@@ -39,7 +39,7 @@ Your game is saved in the browser. Everybody begins in 1953, and gets the same w
 
 - The year on the scoreboard is a button. It pauses the game and asks "Restart from which year?", and so does Y, which works at the newsletter too. The box holds this game's year, selected.
 - A year is four of the digits 0 to 9, from 1953 to 9999, and spaces round it are ignored. For anything else the dialog stays open with what you typed, and says "The parish records run from 1953 to 9999." Playing on from 9999 reaches 10000, which can't be chosen.
-- The restart puts the game that you're playing, ordinary or watched, at Easter of that year, and saves it. The wheel is full and still, and score and suspicion are 0. You may choose the year that you're in.
+- The restart puts the game that you're playing, ordinary or watched, at Easter of that year, and saves it. The wheel is full, still and in view, at its starting speed, and score and suspicion are 0. You may choose the year that you're in.
 - If any fair of the year that you're leaving has a rosette, "Give back the rosette?" comes next, and says how many there are. Only "Start again" restarts, and "Keep it" cancels.
 - A year that you choose has the same wheels, limits and pars as when it's reached by playing, and leads on to the next.
 - A year that's refused or cancelled changes no game and no save. Cancel, Escape or a click outside leaves the game where it was, paused.
@@ -74,7 +74,9 @@ These hold for every wheel and every game, watched or not, in the functions that
 - While it holds the wheel, no frame turns it, and lifting is one press at that angle. Once there has been a press, or the hold has been cancelled, lifting does nothing. Cancelling a hold pauses the game.
 
 **A restart**
-- Nothing on the page restarts a fair that has a rosette unless it has asked about that very game, and the answer was yes. The question's words and buttons are only tested, and so is that a yes does restart it.
+- Nothing on the page restarts a fair that has a rosette unless it has asked about that very game, and the answer was yes. The same goes for restarting from a year, if any fair so far has one. The question's words and buttons are only tested, and so is that a yes does restart it.
+- What's typed is taken as a year exactly when it's four digits from 1953 to 9999, apart from spaces round it. Nothing on the page restarts from a year unless it has just accepted that very year. That the text comes from the box, and that refusing or cancelling changes nothing else, are only tested.
+- Restarting from a year gives the same game, ordinary or watched, at Easter of that year, with a full wheel and a score of 0. That it's saved, with the wheel still, is only tested.
 
 The claims on a press, a finger and a restart rest on Stet's model of a page, which is experimental. They start from a press and an angle. That the wheel is painted at that angle is only tested. So is what counts as a press, a hold, a swipe or a pinch, and that a pause or a restart ends a hold.
 
@@ -91,7 +93,8 @@ The claims on a press, a finger and a restart rest on Stet's model of a page, wh
 - A draw, a restart or moving on never turns one game into the other, and only those three save a game, so switching doesn't. That each is saved in its own place, and that a switch brings up the right one, are only tested.
 
 **The year**
-- Each fair is played on the wheel that's dealt for it in that year, and can't be left until that wheel is empty or the raffle is stopped. A restart puts back just this fair's tickets. What's dealt is only tested.
+- Each fair is played on the wheel that's dealt for it in that year, and can't be left until that wheel is empty or the raffle is stopped. Restarting a fair puts back just its own tickets. What's dealt is only tested.
+- In either game, a fair's wheel, limit and par depend only on its year, and not on whether that was chosen or reached by playing.
 - Rosettes, suspicion, the parish's mood and whether a streak makes the news follow the rules above, right up to their limits.
 - Colonel Pike never remarks on a draw that took under two thirds of the Luckhursts' tickets. That he does speak of a longer one, in the ordinary game, is only tested.
 - Playing back a game's year and stops gives that very game, with the same wheels, draws and scores. That's within one version of the page. Writing them to the browser and reading them back are only tested.
@@ -109,6 +112,7 @@ The claims on a press, a finger and a restart rest on Stet's model of a page, wh
 - The switch: during a count, between tabs, and when nothing can be saved.
 - The Constable's sign, his words, the marked run and their two seconds.
 - The newsletter's first second, and the question's focus, keys and closing.
+- The year's button and dialog: its keys, focus, selection and refusal, its closing when another tab changes the game, and that it fits four screens from 320 pixels each way, with and without touch. That a phone offers its number keys is only tested as far as the box asks for them.
 - That a press resumes suspended sound, with a stand-in for the browser's audio.
 - Saving, reloading, damaged saves, two tabs at once, a tab that has been asleep, held keys, several fingers at once, and where the toolbar leaves the focus.
 - That the wheel and its button are in view and stay put, that the board's contents are inside its frame, that the toolbar and the families' names fit, and that the Constable and his words are in view and cover no ticket, on screens from 320 pixels each way.
@@ -126,7 +130,7 @@ It's all in site/src, where a file's tests and styles have the same name as it d
 | Files | What they have |
 |-|-|
 | wheel, limit, par, raffle, spin | The rules of one raffle |
-| family, fair, season, progress | The year's fairs, and what's saved |
+| family, fair, season, year, progress | The year's fairs, the years that can be chosen, and what's saved |
 | sectors, award | The wheel's geometry, and the animation of a draw |
 | gossip, report | What the village says and prints |
 | game, options, sound, speaker | The state, and the sounds |
