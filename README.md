@@ -59,48 +59,53 @@ The watched game plays by the rules above, except for these.
 
 ## What's proved
 
-These hold for every wheel and every game, watched or not, in the functions that make the rules. They're about calls that return, so they don't rule out a panic.
+These hold for every wheel and every game, watched or not. The proofs share some limits:
+
+- **They cover what's worked out, and not what's shown or stored.** That the page shows the right wheel, figures and words, and that the right game goes into each save and comes back out, are only tested.
+- **They cover the page's restarts, and not every way to lose a game.** That nothing else wipes your game, or writes over its save, is only tested.
+- **They don't rule out a panic,** which is a run-time error.
+- **Those on a press, a finger and a restart are experimental,** since they rest on Stet's model of a page.
 
 **A draw**
 - It leaves just the tickets that aren't in the pointer's run, in their order. It takes at least one ticket, and none from another family.
 - It adds the square of the number of tickets that it took to the score, records where the pointer stopped, and leaves the earlier fairs alone.
 
 **A press**
-- On a turning wheel, it makes one draw, of the ticket whose equal share of the circle holds the wheel's angle. The draw doesn't move the wheel, and a save follows it.
+- On a turning wheel, it makes one draw, of the ticket that the wheel's angle puts under the pointer. The draw doesn't move the wheel, and the page then tries to save.
 - On a still wheel, it only starts the wheel. During the count, or once the wheel is empty or the raffle stopped, it draws nothing.
 - Nothing else on the page draws from your wheel, except playing back a saved game.
 
 **A finger on the wheel**
 - While it holds the wheel, no frame turns it, and lifting is one press at that angle. Once there has been a press, or the hold has been cancelled, lifting does nothing. Cancelling a hold pauses the game.
 
-**A restart**
-- Nothing on the page restarts a fair that has a rosette unless it has asked about that very game, and the answer was yes. The same goes for restarting from a year, if any fair so far has one. The question's words and buttons are only tested, and so is that a yes does restart it.
-- What's typed is taken as a year exactly when it's four digits from 1953 to 9999, apart from spaces round it. Nothing on the page restarts from a year unless it has just accepted that very year. That the text comes from the box, and that refusing or cancelling changes nothing else, are only tested.
-- Restarting from a year gives the same game, ordinary or watched, at Easter of that year, with a full wheel and a score of 0. That it's saved, with the wheel still, is only tested.
+What counts as a press, a hold, a swipe or a pinch is only tested, and so is that a pause or a restart ends a hold.
 
-The claims on a press, a finger and a restart rest on Stet's model of a page, which is experimental. They start from a press and an angle. That the wheel is painted at that angle is only tested. So is what counts as a press, a hold, a swipe or a pinch, and that a pause or a restart ends a hold.
+**A restart**
+- A fair that has a rosette is restarted only after a yes to a question about that very game. The same goes for restarting from a year, if any fair so far has one. The question's buttons are only tested, and so is that a yes does restart it. Going on to a new year isn't a restart, and wipes the old year's rosettes without asking.
+- What's typed is taken as a year exactly when it's four digits from 1953 to 9999, apart from spaces round it. The year that you restart from is the one that has just been accepted. That the text comes from the box, and that refusing or cancelling changes nothing else, are only tested.
+- Restarting from a year gives Easter of that year, with a full wheel and a score of 0. That the wheel is still is only tested.
 
 **Par**
 - No order of draws that isn't stopped beats par, and some such order makes it.
 - "Still possible" is the score plus the best that the remaining tickets allow, or 0 once the raffle is stopped, and the costs of the slips add up to its distance from par.
-- The stop that's chosen for a tip loses nothing, and the game that's worked out for "one way to make par" does make par, without being stopped. Putting the star on that stop is only tested.
+- The stop that's chosen for a tip loses nothing, and the game that's worked out for "one way to make par" does make par, without being stopped.
 
 **The Constable**
 - His limit is the longest run that's short of two thirds of the Luckhursts' tickets, or the longest of theirs that's dealt if that's longer. He's at every fair of a watched year, and at none of an ordinary one.
 - A raffle is stopped exactly when a draw leaves a Luckhurst run over the limit, across the seam or not. No raffle ever has a draw after that one, even from a save.
 - Until then there's always a draw that he wouldn't stop, and the stop that's chosen for a tip is one. So the wheel can always be emptied.
-- A stopped fair has no rosette and a final score of 0, and is suspected of a streak of all the Luckhursts' tickets. Adding up the year's total is only tested.
-- A draw, a restart or moving on never turns one game into the other, and only those three save a game, so switching doesn't. That each is saved in its own place, and that a switch brings up the right one, are only tested.
+- A stopped fair has no rosette and a final score of 0, and adds to suspicion as if the Luckhursts had won with every ticket at once. Adding up the year's total is only tested.
+- A draw, a restart or moving on never turns one game into the other. That switching brings up the right game, and changes neither save, is only tested.
 
 **The year**
-- Each fair is played on the wheel that's dealt for it in that year, and can't be left until that wheel is empty or the raffle is stopped. Restarting a fair puts back just its own tickets. What's dealt is only tested.
-- In either game, a fair's wheel, limit and par depend only on its year, and not on whether that was chosen or reached by playing.
+- Each fair is played on the wheel that's dealt for it in that year, and you can't go on to the next until that wheel is empty or the raffle is stopped. Restarting a fair puts back just its own tickets. What's dealt is only tested.
+- In either game, a fair has the same wheel, limit and par whether its year was chosen or reached by playing.
 - Rosettes, suspicion, the parish's mood and whether a streak makes the news follow the rules above, right up to their limits.
-- Colonel Pike never remarks on a draw that took under two thirds of the Luckhursts' tickets. That he does speak of a longer one, in the ordinary game, is only tested.
-- Playing back a game's year and stops gives that very game, with the same wheels, draws and scores. That's within one version of the page. Writing them to the browser and reading them back are only tested.
+- Colonel Pike never remarks on a Luckhurst draw that took under two thirds of their tickets. That he does speak of a longer one, in the ordinary game, is only tested.
+- Playing back a game's year and stops gives that very game, with the same wheels, draws and scores. That's within one version of the page.
 
 **Speed**
-- The speed that's worked out is higher after each draw, and Slow's is exactly half. That the wheel turns at that speed is only tested.
+- The rule for speed gives more after each draw, and exactly half with Slow. That the wheel follows that rule is only tested.
 
 ## What's only tested
 
