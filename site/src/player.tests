@@ -15,6 +15,10 @@ pub fn open_game() -> BrowserTab {
   tab
 }
 
+// These are the stops of 1953 with five first prizes.
+pub const good_year =
+  "[[0,2,0,0],[0,3,3,0,0,0],[5,9,8,0,2,0,0],[0,0,5,13,11,8,0,0],[0,0,0,3,8,9,8,12,0,0]]"
+
 // A saved game in 1953, with stops such as "[[0,2,0,0],[1]]".
 pub fn saved_game(stops: Str) -> Text { "\{\"year\":1953,\"stops\":{stops}\}" }
 
