@@ -7,7 +7,7 @@ with test_tabs
 fn slide_off(tab: BrowserTab, button: Str) {
   tab.hover(button)
   tab.pointer_down()
-  tab.point_at(css("h1"), 5.0, 5.0)
+  tab.point_at(button, 10.0, -30.0)
   tab.pointer_up()
 }
 
@@ -46,4 +46,65 @@ test "Space and Enter don't work a newsletter's button that the mouse has slid o
   for key in ["space", "enter"] { tab.press(key) }
   expect tab.texts(css(".result p")) == ["34 against a par of 66"]
   expect tab.stored(:local, "progress") == saved_game("[[1,4,6,0,0,0]]")
+}
+
+// These are the ways in which a press on a button can come to nothing.
+type Slip = slide_off | slide_along | right_click | swipe
+
+fn slip_on(tab: BrowserTab, button: Str, slip: Slip) {
+  match slip {
+    :slide_off => slide_off(tab, button)
+    :slide_along => {
+      // This ends on the next button, if there's one beside it.
+      tab.hover(button)
+      tab.pointer_down()
+      tab.point_at(button, tab.bounding_box(button).width + 20.0, 15.0)
+      tab.pointer_up()
+    }
+    :right_click => tab.right_click(button)
+    :swipe => {
+      tab.finger_down(button, 10.0, 10.0)
+      tab.finger_move(button, -60.0, 10.0)
+      tab.finger_up()
+    }
+  }
+}
+
+// Space and Enter go to whatever has the focus. The buttons are found on the page, so that a new
+// one is tried too. A screen is a saved game and the keys that are then pressed.
+test "on every screen, a press that doesn't work a button changes nothing, not even the focus" {
+  set_time_limit(120s)
+  (stops, keys) = each(
+    ("[[0,2]]", ""),
+    ("[[0,2]]", "shift+tab shift+tab shift+tab"),
+    ("[[1,4,6,0,0,0]]", ""),
+    (good_year, ""),
+    (good_year, "r"),
+    ("[[0,2]]", "y"),
+    ("[[0,2]]", "?"),
+  )
+  tab = open_saved(stops)
+  wait(1s)
+  for key in keys.words() { tab.press(key) }
+  within = if tab.count(css("dialog")) == 1 { "dialog" } else { ".page" }
+  (shown, focused) = (tab.screen(), tab.texts(css(":focus")))
+  expect focused.size == 1
+  for label in tab.texts(css("{within} button")) {
+    button = css("{within} button", text: label)
+    for slip in Slip.all {
+      // The mouse works the big button as it goes down.
+      if label.starts_with("Spin the wheel") and slip is not :right_click { continue }
+      slip_on(tab, button, slip)
+      expect (label, slip, tab.texts(css(":focus"))) == (label, slip, focused)
+      expect tab.screen() == shown and tab.stored(:local, "progress") == saved_game(stops)
+    }
+  }
+}
+
+test "the mouse brings the keys back to the big button by working it" {
+  set_time_limit(120s)
+  tab = open_saved("[[0,2]]")
+  tab.focus("Restart")
+  if each(true, false) { tab.click(css("#lever")) } else { slide_off(tab, css("#lever")) }
+  expect tab.is_focused("Stop!")
 }
