@@ -6,6 +6,7 @@ It's a page of HTML and SVG, written in Stet. Stet's pages are experimental, and
 
     stet run --watch    # serves the page
     stet test           # runs the tests, some of which need Chromium
+    stet test --scripts # also runs test/devices.py, which needs Python
     stet prove          # proves the claims
 
 ## How to play
@@ -20,6 +21,7 @@ Your game is saved in the browser. Everybody begins in 1953, and gets the same w
 - The big button, the mouse and Space act at once. A touch on the button is one press, however many fingers join it.
 - A finger that lands on the turning wheel stops it dead, and draws that run when it lifts. If it scrolls instead, or a second finger joins it anywhere, nothing is drawn and the game is paused. A tap starts a still wheel, and a swipe or pinch leaves it still. Moving over 16 pixels is a swipe, even with nothing to scroll, and a pen counts as a finger.
 - So a touch draws at most once, and only the run that was under the pointer as the finger landed. Lifting does nothing if it landed during the count, or if another press, a pause or a restart came in between.
+- A press on a button that doesn't work it, such as one that slides off or a right or middle click, leaves Space and Enter doing what they did before. That goes for a dialog's buttons too. A button that you reach with Tab takes both keys.
 - For the first second after a fair's last count ends, a click or tap on the newsletter's buttons does nothing. The keyboard works them at once.
 - A restart never wipes a rosette unless you've answered "Start again" for that very result. Once a fair's wheel is empty and it has earned one, even during the last count, R, Restart and "Try this wheel again" first ask "Give back the rosette?". "Keep it" has the focus, and Escape keeps it too. Keys do nothing to the game behind the question, and it closes if another tab changes the game. Any other fair restarts at once. Restarting from a year wipes every fair so far, so it asks if any of them has a rosette.
 - A run scores its length squared.
@@ -116,13 +118,14 @@ What counts as a press, a hold, a swipe or a pinch is only tested, and so is tha
 - That the scoreboard, the crowd and the newsletter show the right figures, and the choice of words. Every remark, headline, letter and verdict is read back.
 - The switch: during a count, between tabs, and when nothing can be saved.
 - The Constable's sign, his words, the marked run and their two seconds.
+- That an abandoned press leaves the focus alone, on each button of the fair, the newsletter and the dialogs. The middle button and a pen are tried on Restart, by test/devices.py.
 - The newsletter's first second, and the question's focus, keys and closing.
 - The year's button and dialog: its keys, focus, selection and refusal, its closing when another tab changes the game, and that it fits four screens from 320 pixels each way, with and without touch. That a phone offers its number keys is only tested as far as the box asks for them.
 - That a press resumes suspended sound, with a stand-in for the browser's audio.
 - Saving, reloading, damaged saves, two tabs at once, a tab that has been asleep, held keys, several fingers at once, and where the toolbar leaves the focus.
 - That the wheel and its button are in view and stay put, that the board's contents are inside its frame, that the toolbar and the families' names fit, and that the Constable and his words are in view and cover no ticket, on screens from 320 pixels each way.
 
-The browser's own audio is only checked to play without errors, and nobody has listened to it. No test has a pen, a long press's menu, or a swipe that the browser doesn't cancel by itself.
+The browser's own audio is only checked to play without errors, and nobody has listened to it. No test has a long press's menu, or a swipe that the browser doesn't cancel by itself.
 
 ## What's checked as it runs
 
@@ -137,6 +140,7 @@ It's all in site/src, where a file's tests and styles have the same name as it d
 | wheel, limit, par, raffle, spin | The rules of one raffle |
 | family, fair, season, year, progress | The year's fairs, the years that can be chosen, and what's saved |
 | sectors, award | The wheel's geometry, and the animation of a draw |
+| focus | When a button may take Space and Enter |
 | gossip, report | What the village says and prints |
 | game, options, sound, speaker | The state, and the sounds |
 | The others, from app | The views |

@@ -3,6 +3,7 @@ import fields
 import extra/data_table
 import widgets/toasts
 import ./fair { Fair }
+import ./focus
 import ./game
 import ./report { summary_of, verdict_on, year_of }
 import ./season { Season }
@@ -54,7 +55,11 @@ pub view AnnualReport() {
       <p>
         <b>"The year's total was {game.season.score()}, against a par of {game.season.par()}."</b>
       </p>
-      <button on.click={if not game.is_stray(event) { copy_results() }}>
+      <button on.click={
+        if game.is_stray(event) { return }
+        focus.give_to_button(event)
+        copy_results()
+      }>
         "Copy my results"
       </button>
     </div>

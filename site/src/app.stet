@@ -3,6 +3,7 @@ import widgets/toasts
 import ./board { Board }
 import ./controls { Toolbar }
 import ./crowd { Crowd }
+import ./focus
 import ./game
 import ./newsletter { Newsletter }
 import ./progress { Progress }
@@ -59,7 +60,13 @@ view Page() {
   <div
     class="page light"
     on.keydown={controls.hear_key(event)}
-    on.pointerdown={stage.hear_pointer(event)}
+    on.pointerdown={
+      stage.hear_pointer(event)
+
+      // A long press can move the focus with no mousedown.
+      if event.touch or event.pen { focus.keep(event) }
+    }
+    on.mousedown={focus.keep(event)}
   >
     <Scenery fair={game.season.fair()}/>
     <header class="top"><h1>"The " <em>"Suspiciously"</em> " Lucky Family"</h1><Toolbar/></header>

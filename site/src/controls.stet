@@ -124,12 +124,14 @@ action return_focus() {
 }
 
 pub view Toolbar() {
-  // Space works the button that has the focus, so a mouse click hands the focus back to the game.
+  // A click on a tool hands the focus back to the game, wherever Tab has left it. Sliding from one
+  // tool to another clicks only the toolbar.
   <div
     class="toolbar"
     role="presentation"
     on.keydown={if event.key == " " { event.stop_propagation() }}
-    on.click={if event.click_count > 0 { focus_game() }}
+    on.mousedown.prevent={}
+    on.click={if event.click_count > 0 and not event.target_is_self { focus_game() }}
   >
     <Tool
       icon={icons.pause}

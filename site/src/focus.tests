@@ -61,7 +61,10 @@ fn slip_on(tab: BrowserTab, button: Str, slip: Slip) {
       tab.point_at(button, tab.bounding_box(button).width + 20.0, 15.0)
       tab.pointer_up()
     }
-    :right_click => tab.right_click(button)
+    :right_click => {
+      tab.point_at(button, 10.0, 10.0)
+      tab.right_click(button)
+    }
     :swipe => {
       tab.finger_down(button, 10.0, 10.0)
       tab.finger_move(button, -60.0, 10.0)
@@ -87,15 +90,14 @@ test "on every screen, a press that doesn't work a button changes nothing, not e
   wait(1s)
   for key in keys.words() { tab.press(key) }
   within = if tab.count(css("dialog")) == 1 { "dialog" } else { ".page" }
-  (shown, focused) = (tab.screen(), tab.texts(css(":focus")))
-  expect focused.size == 1
+  (shown, focused) = (tab.screen(), tab.name_of(css(":focus")))
   for label in tab.texts(css("{within} button")) {
     button = css("{within} button", text: label)
     for slip in Slip.all {
       // The mouse works the big button as it goes down.
       if label.starts_with("Spin the wheel") and slip is not :right_click { continue }
       slip_on(tab, button, slip)
-      expect (label, slip, tab.texts(css(":focus"))) == (label, slip, focused)
+      expect (label, slip, tab.name_of(css(":focus"))) == (label, slip, focused)
       expect tab.screen() == shown and tab.stored(:local, "progress") == saved_game(stops)
     }
   }
@@ -107,4 +109,10 @@ test "the mouse brings the keys back to the big button by working it" {
   tab.focus("Restart")
   if each(true, false) { tab.click(css("#lever")) } else { slide_off(tab, css("#lever")) }
   expect tab.is_focused("Stop!")
+}
+
+test "a click that works \"Copy my results\" gives it the focus" {
+  tab = open_saved(good_year)
+  tab.click("Copy my results")
+  expect tab.is_focused("Copy my results")
 }

@@ -1,6 +1,7 @@
 // The wheel and the button under it. Pressing either one starts or stops the wheel.
 import browser
 import ./constable { Constable, Objection }
+import ./focus
 import ./game
 import ./sound
 import ./wheel_view { Wheel }
@@ -15,7 +16,9 @@ var landing: Landing? = none
 
 // Timing matters, so a press counts as the pointer goes down, and not when it comes up.
 fn press_with(event: PointerEvent) {
-  if event.button == 0 and not is_extra_finger(event) { game.press() }
+  if event.button != 0 or is_extra_finger(event) { return }
+  focus.give_to_button(event)
+  game.press()
 }
 
 // A finger that lands while another is down is part of the same touch, such as a pinch.
