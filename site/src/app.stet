@@ -45,6 +45,11 @@ claim before Season.restart_from(wiped, _) {
   wiped.rosettes() == 0 or controls.gives_back_rosette(wiped, _) returned true
 }
 
+// Going on from the last fair wipes them all too.
+claim before Season.move_on(left) {
+  left.next_fair() is not none or left.rosettes() == 0 or dialog.confirm returned true
+}
+
 // No handler or task restarts from a year unless it has just read that year, and accepted it.
 claim before Season.restart_from(_, chosen) { parse_year(_) returned some(chosen) }
 
