@@ -34,7 +34,8 @@ Your game is saved in the browser. Everybody begins in 1953, and gets the same w
 - A year's wheels never change. A saved game is only its year and where the pointer stopped, so changing a deal would change people's games.
 - The limits for rosettes, news and moods are each written here, in the code and in a claim, so one has to be changed in all three. The Constable's limit repeats the one for news.
 - A damaged save is played back as far as it makes sense, or else begins 1953, without a word. The next draw saves over it.
-- Going on to a new year from the last newsletter replaces the old one, without asking.
+- Going on to a new year replaces the old one. So if any of its fairs has a rosette, "Begin 1954" first asks "Leave 1953 behind?", and says how many there are. Only "Go on" leaves it, and a double click or tap on "Begin 1954" never gives that answer. "Not yet" has the focus, and Escape means the same. Keys do nothing to the game behind the question, and it closes if another tab changes the game.
+- A year with no rosette goes on at once, and so does each earlier fair. But if another tab turns out to have changed the game, the button only shows that one.
 - When a gap closes, the pointer is left on the line between two tickets. A press in that very frame draws whichever of them the hub names.
 
 ## Restarting from a year
@@ -64,9 +65,9 @@ The watched game plays by the rules above, except for these.
 These hold for every wheel and every game, watched or not. The proofs share some limits:
 
 - **They cover what's worked out, and not what's shown or stored.** That the page shows the right wheel, figures and words, and that the right game goes into each save and comes back out, are only tested.
-- **They cover the page's restarts, and not every way to lose a game.** That nothing else wipes your game, or writes over its save, is only tested.
+- **They cover the page's restarts and new years, and not every way to lose a game.** That nothing else wipes your game, or writes over its save, is only tested.
 - **They don't rule out a panic,** which is a run-time error.
-- **Those on a press, a finger and a restart are experimental,** since they rest on Stet's model of a page.
+- **Those on a press, a finger, a restart and a new year are experimental,** since they rest on Stet's model of a page.
 
 **A draw**
 - It leaves just the tickets that aren't in the pointer's run, in their order. It takes at least one ticket, and none from another family.
@@ -82,8 +83,8 @@ These hold for every wheel and every game, watched or not. The proofs share some
 
 What counts as a press, a hold, a swipe or a pinch is only tested, and so is that a pause or a restart ends a hold.
 
-**A restart**
-- A fair that has a rosette is restarted only after a yes to a question about that very game. The same goes for restarting from a year, if any fair so far has one. The question's buttons are only tested, and so is that a yes does restart it. Going on to a new year isn't a restart, and wipes the old year's rosettes without asking.
+**A restart, and a new year**
+- A fair that has a rosette is restarted only after a yes to a question about that very game. The same goes for restarting from a year, and for going on to a new one, if any fair so far has a rosette. The questions' words and buttons are only tested, and so are that a yes does go ahead, and that another tab's save is noticed first.
 - What's typed is taken as a year exactly when it's four digits from 1953 to 9999, apart from spaces round it. The year that you restart from is the one that has just been accepted. That the text comes from the box, and that refusing or cancelling changes nothing else, are only tested.
 - Restarting from a year gives Easter of that year, with a full wheel and a score of 0. That the wheel is still is only tested.
 
@@ -119,7 +120,8 @@ What counts as a press, a hold, a swipe or a pinch is only tested, and so is tha
 - The switch: during a count, between tabs, and when nothing can be saved.
 - The Constable's sign, his words, the marked run and their two seconds.
 - That an abandoned press leaves the focus alone, on each button of the fair, the newsletter and the dialogs. The middle button and a pen are tried on Restart, by test/devices.py.
-- The newsletter's first second, and the question's focus, keys and closing.
+- The newsletter's first second, and the questions' focus, keys and closing.
+- That a double click or tap doesn't answer "Go on". It's Stet's page that drops the second press, if it comes in about the same place within half a second.
 - The year's button and dialog: its keys, focus, selection and refusal, its closing when another tab changes the game, and that it fits four screens from 320 pixels each way, with and without touch. That a phone offers its number keys is only tested as far as the box asks for them.
 - That a press resumes suspended sound, with a stand-in for the browser's audio.
 - Saving, reloading, damaged saves, two tabs at once, a tab that has been asleep, held keys, several fingers at once, and where the toolbar leaves the focus.
@@ -133,7 +135,7 @@ A saved game's stops are checked as they're played back, and it's cut short at t
 
 ## The code
 
-It's all in site/src, where a file's tests and styles have the same name as it does. The tests of swapping games are in switch.tests.
+It's all in site/src, where a file's tests and styles have the same name as it does. The tests of swapping games are in switch.tests, and those of going on to a new year in new_year.tests.
 
 | Files | What they have |
 |-|-|

@@ -55,11 +55,13 @@ pub view AnnualReport() {
       <p>
         <b>"The year's total was {game.season.score()}, against a par of {game.season.par()}."</b>
       </p>
-      <button on.click={
-        if game.is_stray(event) { return }
-        focus.give_to_button(event)
-        copy_results()
-      }>
+      <button
+        on.click={
+          if game.is_stray(event) { return }
+          focus.give_to_button(event)
+          copy_results()
+        }
+      >
         "Copy my results"
       </button>
     </div>

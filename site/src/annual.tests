@@ -52,6 +52,7 @@ test "the results can be copied" {
 test "a new year has new wheels, and no suspicion" {
   tab = open_at_year_end()
   tab.click("Begin 1954")
+  tab.click("Go on")
   tab.reload()
   expect wheel_on(tab) == "LLBBLLPPPLLLTT"
   expect tab.is_visible("1954 · fair 1 of 5") and tab.is_visible("Suspicion 0%")
@@ -149,6 +150,7 @@ test "a new watched year leaves the ordinary game alone" {
   tab = open_watched(watched_year)
   tab.store(:local, "progress", saved_game("[[0]]"))
   tab.click("Begin 1954")
+  tab.click("Go on")
   expect tab.is_visible("1954 · fair 1 of 5") and tab.texts(css(".sign")) == ["Limit 4"]
   tab.click("Constable")
   expect tab.is_visible("1953 · fair 1 of 5") and wheel_on(tab) == "LLPPPLLBBLLL"

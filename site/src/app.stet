@@ -50,6 +50,12 @@ claim before Season.move_on(left) {
   left.next_fair() is not none or left.rosettes() == 0 or dialog.confirm returned true
 }
 
+claim before Season.move_on(left) {
+  left.next_fair() is not none
+    or left.rosettes() == 0
+    or controls.leaves_year_behind(left) returned true
+}
+
 // No handler or task restarts from a year unless it has just read that year, and accepted it.
 claim before Season.restart_from(_, chosen) { parse_year(_) returned some(chosen) }
 

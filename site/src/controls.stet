@@ -24,7 +24,7 @@ live commands = [
 ]
 
 pub fn hear_key(event: KeyEvent) {
-  is_asking = restart_fair.running or @is_choosing_year or restart_from.running
+  is_asking = restart_fair.running or @is_choosing_year or restart_from.running or move_on.running
   if is_asking or (game.is_news_out and event.key == " ") { return }
   control = @listener.press(event, @commands) else return
 
@@ -76,12 +76,10 @@ pub action restart_from(year: Year) {
 
   // The year was chosen in place of the game on the screen, and not one that's been saved since.
   seen = game.season
-  game.read_again()
-  if game.season != seen { return }
+  if not is_latest(seen) { return }
 
-  rosettes = seen.rosettes()
-  detail = "You've won {rosettes.with_noun("rosette", "rosettes")} in {seen.year}, and this wipes the whole year."
-  if rosettes == 0 or await gives_back_rosette(seen, detail) {
+  detail = "{winnings_in(seen)}, and this wipes the whole year."
+  if seen.rosettes() == 0 or await gives_back_rosette(seen, detail) {
     game.restart_from(year)
 
     // On a phone, the year's button is a long way below the pointer.
@@ -89,7 +87,23 @@ pub action restart_from(year: Year) {
   }
 }
 
-// An answer is only good for the game that it was asked about.
+pub action move_on() {
+  skip if running
+
+  seen = game.season
+  if not is_latest(seen) { return }
+  if seen.next_fair() is not none or seen.rosettes() == 0 {
+    game.move_on()
+  } else {
+    on_exit(() => return_focus())
+    if await leaves_year_behind(seen) { game.move_on() }
+  }
+}
+
+fn winnings_in(season: Season) -> Text {
+  "You've won {season.rosettes().with_noun("rosette", "rosettes")} in {season.year}"
+}
+
 fn gives_back_rosette(season: Season, detail: Str) -> Bool {
   is_given = await dialog.confirm(
     "Give back the rosette?",
@@ -98,8 +112,24 @@ fn gives_back_rosette(season: Season, detail: Str) -> Bool {
     decline: "Keep it",
     is_destructive: true,
   )
+  is_latest(season) and is_given
+}
+
+fn leaves_year_behind(season: Season) -> Bool {
+  is_left = await dialog.confirm(
+    "Leave {season.year} behind?",
+    detail: "{winnings_in(season)}, and its results won't be kept.",
+    accept: "Go on",
+    decline: "Not yet",
+    is_destructive: true,
+  )
+  is_latest(season) and is_left
+}
+
+// A choice is only good for the game that it was made about, which another tab may have saved over.
+fn is_latest(season: Season) -> Bool {
   game.read_again()
-  is_given and game.season == season
+  game.season == season
 }
 
 // Only another tab can change the game while a question is open.
@@ -108,6 +138,7 @@ task withdraw_question {
 
   restart_fair.stop()
   restart_from.stop()
+  move_on.stop()
   if @is_choosing_year { close_year_dialog() }
 }
 

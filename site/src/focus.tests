@@ -83,6 +83,7 @@ test "on every screen, a press that doesn't work a button changes nothing, not e
     ("[[1,4,6,0,0,0]]", ""),
     (good_year, ""),
     (good_year, "r"),
+    (good_year, "tab tab tab enter"),
     ("[[0,2]]", "y"),
     ("[[0,2]]", "?"),
   )

@@ -41,7 +41,7 @@ pub view Newsletter() {
       <button on.click={if not game.is_stray(event) { controls.restart_fair() }}>
         "Try this wheel again"
       </button>
-      <button class="primary" on.click={if not game.is_stray(event) { game.move_on() }}>
+      <button class="primary" on.click={if not game.is_stray(event) { controls.move_on() }}>
         if game.season.next_fair() is some(fair) {
           "On to the {fair.title}"
         } else {
