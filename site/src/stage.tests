@@ -1,7 +1,8 @@
 import test_tabs { BrowserTab, css, wait }
 import ./family { Family }
 import ./player {
-  degrees_a_second, open_game, play, rotation, wait_for_award, wait_for_ticket, wheel_on,
+  degrees_a_second, open_game, open_saved, play, rotation, wait_for_award, wait_for_ticket,
+  wheel_on,
 }
 
 with test_tabs
@@ -159,6 +160,34 @@ test "swiping up from the turning wheel scrolls the page, and costs no run" {
   expect degrees_a_second(tab) == 0.0
   tab.press("space")
   expect tab.is_visible("Stop!") and tab.texts(css(".score dd")) == ["0"]
+}
+
+test "swiping up from the big button scrolls the page, and costs no run" {
+  set_time_limit(120s)
+  tab = open_saved("[[0]]")
+  tab.resize(390, 664)
+  tab.press("space")
+  wait_for_ticket(tab, 0)
+  expect tab.texts(css(".worth text")) == ["Luckhursts", "25", "5 × 5"]
+  top = tab.bounding_box(css("h1")).y
+  for _ in 0..2 {
+    tab.finger_down(css("#lever"), 140.0, 30.0)
+    tab.finger_move(css("#lever"), 140.0, -170.0)
+    tab.finger_up()
+    expect tab.bounding_box(css("h1")).y < top - 100.0
+    expect wheel_on(tab) == "LLPPPLLBBLLL" and tab.texts(css(".board dd"))[..3] == ["4", "66", "66"]
+    expect degrees_a_second(tab) == 0.0
+  }
+
+  tab.tap(css("#lever"))
+  wait_for_ticket(tab, 3)
+  held_at = rotation(tab, ".face")
+  tab.finger_down(css("#lever"), 140.0, 30.0)
+  wait(2s)
+  expect rotation(tab, ".face") == held_at and wheel_on(tab) == "LLPPPLLBBLLL"
+  tab.finger_up()
+  wait_for_award(tab)
+  expect wheel_on(tab) == "LLLLBBLLL" and tab.texts(css(".score dd")) == ["13"]
 }
 
 fn land_finger(tab: BrowserTab) { tab.finger_down(css(".wheel-box"), 180.0, 250.0) }
