@@ -49,11 +49,11 @@ class Tab:
         self.call("Page.navigate", url=self.address)
         self.expect("!!document.querySelector('#lever:focus, #newsletter:focus')", True)
 
-    def middle_of(self, label):
+    def middle_of(self, selector, label=""):
         return self.ask(f"""{{
-            const button = [...document.querySelectorAll('button')]
+            const part = [...document.querySelectorAll({selector!r})]
                 .find(it => it.textContent.startsWith({label!r}))
-            const box = button.getBoundingClientRect();
+            const box = part.getBoundingClientRect();
             ({{ x: box.x + box.width / 2, y: box.y + box.height / 2 }})
         }}""")
 
@@ -79,16 +79,30 @@ def middle_click(tab, place):
 def slide_pen_off(tab, place):
     tab.point("Pressed", place, device="pen")
     for step in ["Moved", "Released"]:
-        tab.point(step, {**place, "y": place["y"] + 80}, device="pen")
+        tab.point(step, {**place, "x": place["x"] - 200}, device="pen")
 
 
 def test_space_spins_after_an_abandoned_press_on_restart(tab):
     for abandon in [middle_click, slide_pen_off]:
         print(abandon.__name__)
         tab.load("[[0,2]]")
-        abandon(tab, tab.middle_of("Restart"))
+        abandon(tab, tab.middle_of("button", "Restart"))
         tab.press_space()
         tab.expect(f"[{LEVER}, {SCORE}]", ["Stop!", "13"])
+
+
+def test_a_pen_draws_by_lifting_and_not_by_sliding(tab):
+    for part in [".hub", "#lever"]:
+        tab.load("[[0,2,4]]")
+        place = tab.middle_of(part)
+        tab.press_space()
+        slide_pen_off(tab, place)
+        tab.expect(f"[{LEVER}, {SCORE}]", ["Spin the wheel", "17"])
+        tab.press_space()
+        tab.point("Pressed", place, device="pen")
+        tab.expect(f"[{LEVER}, {SCORE}]", ["Stop!", "17"])
+        tab.point("Released", place, device="pen")
+        tab.expect("JSON.parse(localStorage.progress).stops[0].length", 4)
 
 
 def main():
@@ -107,6 +121,7 @@ def main():
             tab.call("Emulation.setDeviceMetricsOverride", width=1280, height=800,
                      deviceScaleFactor=1, mobile=False)
             test_space_spins_after_an_abandoned_press_on_restart(tab)
+            test_a_pen_draws_by_lifting_and_not_by_sliding(tab)
         finally:
             tab.browser.stdin.close()
             tab.browser.wait()

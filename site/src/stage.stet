@@ -21,6 +21,11 @@ fn press_with(event: PointerEvent) {
   game.press()
 }
 
+// A click with no count comes from a keyboard or a screen reader, and had no pointerdown.
+fn press_by_key(click: PointerEvent) {
+  if click.click_count == 0 { game.press() }
+}
+
 // A finger that lands while another is down is part of the same touch, such as a pinch.
 fn is_extra_finger(event: PointerEvent) -> Bool {
   event.touch and browser.event_of(event.handle)?.as<browser.PointerEvent>()?.is_primary == false
@@ -60,7 +65,6 @@ pub view Stage() {
     >
       <Wheel/>
     </div>
-    // A click with no count comes from a keyboard or a screen reader, and had no pointerdown.
     // A browser may not let a finger resume the sound until it lifts.
     <button
       id="lever"
@@ -70,7 +74,7 @@ pub view Stage() {
       on.pointerdown={press_with(event)}
       on.pointerup={sound.resume()}
       on.keydown.enter={if event.repeat { event.prevent_default() }}
-      on.click={if event.click_count == 0 { game.press() }}
+      on.click={press_by_key(event)}
     >
       if game.award is some(award) {
         "{award.family().plural} win!"

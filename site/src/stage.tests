@@ -63,7 +63,7 @@ test "pinching a still wheel to zoom in draws nothing" {
   expect tab.texts(css(".draws li")).is_empty()
 }
 
-test "a touch is one press if it begins on the button, or stays one finger on the wheel" {
+test "a touch is one press if it stays one finger, on the wheel or the button" {
   set_time_limit(120s)
   parts = [".wheel", "#lever", "h1"]
   (first, is_turning) = (each(parts), each(false, true))
@@ -78,7 +78,7 @@ test "a touch is one press if it begins on the button, or stays one finger on th
       }
 
       for finger in 1..=fingers { tab.finger_up(finger: finger) }
-      is_press = first == "#lever" or (first == ".wheel" and fingers == 1)
+      is_press = first != "h1" and fingers == 1
       is_left_turning = is_turning and first == "h1"
       expect tab.count(css(".draws li")) == if is_press and is_turning { 1 } else { 0 }
       expect tab.is_visible("Spin the wheel") == not (is_press or is_left_turning)
@@ -190,10 +190,16 @@ test "swiping up from the big button scrolls the page, and costs no run" {
   expect wheel_on(tab) == "LLLLBBLLL" and tab.texts(css(".score dd")) == ["13"]
 }
 
-fn land_finger(tab: BrowserTab) { tab.finger_down(css(".wheel-box"), 180.0, 250.0) }
+// Each rule for a finger is tried on everything that works the wheel.
+table Part | selector: Str | y: F64 {
+  wheel    | ".wheel-box"  | 250.0
+  lever    | "#lever"      | 30.0
+}
 
-fn slide_finger(tab: BrowserTab, right: F64, down: F64) {
-  tab.finger_move(css(".wheel-box"), 180.0 + right, 250.0 + down)
+fn land_finger(tab: BrowserTab, part: Part) { tab.finger_down(css(part.selector), 180.0, part.y) }
+
+fn slide_finger(tab: BrowserTab, part: Part, right: F64, down: F64) {
+  tab.finger_move(css(part.selector), 180.0 + right, part.y + down)
 }
 
 fn stubs(tab: BrowserTab) -> List<Text> { tab.texts(css(".draws .stub")) }
@@ -201,13 +207,13 @@ fn stubs(tab: BrowserTab) -> List<Text> { tab.texts(css(".draws .stub")) }
 test "a finger stops the wheel dead, and draws that run as it lifts, even if it trembles" {
   set_time_limit(120s)
   (ticket, won, tremble) = each((0, "Finches +4", 0.0), (5, "Pikes +9", 5.0))
-  tab = open_game()
+  (tab, part) = (open_game(), each(Part.all))
   tab.resize(390, 664)
   tab.press("space")
   wait_for_ticket(tab, ticket)
   held_at = rotation(tab, ".face")
-  land_finger(tab)
-  slide_finger(tab, tremble, tremble)
+  land_finger(tab, part)
+  slide_finger(tab, part, tremble, tremble)
   wait(2s)
   expect rotation(tab, ".face") == held_at and stubs(tab).is_empty()
   tab.finger_up()
@@ -216,15 +222,13 @@ test "a finger stops the wheel dead, and draws that run as it lifts, even if it 
   expect (degrees_a_second(tab) - 66.0).abs() < 0.1 and stubs(tab) == [won]
 }
 
-test "a finger starts a still wheel as it lifts, but works the button as it lands" {
+test "a finger starts a still wheel as it lifts" {
   set_time_limit(120s)
-  tab = open_game()
-  land_finger(tab)
+  (tab, part) = (open_game(), each(Part.all))
+  land_finger(tab, part)
   expect degrees_a_second(tab) == 0.0 and tab.is_visible("Spin the wheel")
   tab.finger_up()
   expect degrees_a_second(tab) > 0.0 and stubs(tab).is_empty()
-  tab.finger_down(css("#lever"), 60.0, 30.0)
-  expect stubs(tab).size == 1
 }
 
 // These are the ways in which a touch can turn out not to be a tap.
@@ -238,17 +242,17 @@ type Mishap =
   | looking_away
   | other_tab
 
-fn befall(tab: BrowserTab, mishap: Mishap) {
+fn befall(tab: BrowserTab, part: Part, mishap: Mishap) {
   match mishap {
-    :swipe(right, down) => slide_finger(tab, right, down)
-    :there_and_back => for right in [100.0, 0.0] { slide_finger(tab, right, 0.0) }
+    :swipe(right, down) => slide_finger(tab, part, right, down)
+    :there_and_back => for right in [100.0, 0.0] { slide_finger(tab, part, right, 0.0) }
     :pinch => {
-      tab.finger_down(css(".wheel-box"), 220.0, 250.0, finger: 2)
-      tab.finger_move(css(".wheel-box"), 300.0, 250.0, finger: 2)
+      tab.finger_down(css(part.selector), 220.0, part.y, finger: 2)
+      tab.finger_move(css(part.selector), 300.0, part.y, finger: 2)
       tab.finger_up(finger: 2)
     }
-    :second_finger(part) => {
-      tab.finger_down(css(part), 60.0, 15.0, finger: 2)
+    :second_finger(other) => {
+      tab.finger_down(css(other), 60.0, 15.0, finger: 2)
       tab.finger_up(finger: 2)
     }
     :incoming_call => tab.cancel_touch()
@@ -264,7 +268,7 @@ fn befall(tab: BrowserTab, mishap: Mishap) {
 }
 
 // The page scrolls on the smaller screen, and only downward.
-test "a touch on the wheel that isn't a tap draws nothing, and leaves the wheel still" {
+test "a touch that isn't a tap draws nothing, and leaves the wheel still" {
   set_time_limit(120s)
   mishaps: List<Mishap> = [
     :swipe(0.0, -200.0), :swipe(0.0, -30.0), :swipe(0.0, 100.0), :swipe(-100.0, 0.0),
@@ -272,13 +276,13 @@ test "a touch on the wheel that isn't a tap draws nothing, and leaves the wheel 
     :second_finger(".toolbar"), :incoming_call, :key("p"), :key("r"), :looking_away, :other_tab,
   ]
   ((width, height), is_turning) = (each((390, 664), (1280, 800)), each(true, false))
-  tab = open_game()
+  (tab, part) = (open_game(), each(Part.all))
   tab.resize(width, height)
   for mishap in mishaps {
     tab.scroll_by(css("html"), 0.0, -2000.0)
     if is_turning { tab.press("space") }
-    land_finger(tab)
-    befall(tab, mishap)
+    land_finger(tab, part)
+    befall(tab, part, mishap)
     expect (mishap, stubs(tab).size, degrees_a_second(tab)) == (mishap, 0, 0.0)
     tab.press("space")
     expect stubs(tab).is_empty() and degrees_a_second(tab) > 0.0
@@ -289,9 +293,9 @@ test "a touch on the wheel that isn't a tap draws nothing, and leaves the wheel 
 test "a finger does nothing as it lifts if the wheel has moved on under it" {
   set_time_limit(120s)
   (earlier, meanwhile) = each((0, 1), (1, 1), (2, 0))
-  tab = open_game()
+  (tab, part) = (open_game(), each(Part.all))
   for _ in 0..earlier { tab.press("space") }
-  land_finger(tab)
+  land_finger(tab, part)
   for _ in 0..meanwhile { tab.press("space") }
 
   // Space acts at once, so two presses have drawn a run.
@@ -305,13 +309,13 @@ test "a finger does nothing as it lifts if the wheel has moved on under it" {
 
 test "the mouse acts as its button goes down, and doesn't disturb a finger by moving" {
   set_time_limit(120s)
-  tab = open_game()
-  tab.point_at(css(".wheel-box"), 100.0, 100.0)
+  (tab, part) = (open_game(), each(Part.all))
+  tab.point_at(css(part.selector), 100.0, part.y)
   tab.pointer_down()
   expect tab.is_visible("Stop!")
   tab.pointer_up()
-  land_finger(tab)
-  tab.point_at(css(".wheel-box"), 300.0, 300.0)
+  land_finger(tab, part)
+  tab.point_at(css(part.selector), 300.0, part.y)
   expect stubs(tab).is_empty()
   tab.finger_up()
   expect stubs(tab).size == 1

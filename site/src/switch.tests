@@ -115,11 +115,12 @@ test "after a click on the switch, the other game has the focus, whichever scree
   }
 }
 
-test "a finger that's on the wheel during a switch draws nothing from either game" {
+test "a finger that's on the wheel or the button during a switch draws nothing from either game" {
   set_time_limit(120s)
   tab = open_game()
   tab.press("space")
-  tab.finger_down(css(".wheel-box"), 180.0, 250.0)
+  (part, y) = each((".wheel-box", 250.0), ("#lever", 30.0))
+  tab.finger_down(css(part), 180.0, y)
   tab.press_in("Constable", "enter")
   tab.finger_up()
   expect is_still(tab) and figures(tab) == ["0", "42", "42"]
