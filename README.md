@@ -18,8 +18,8 @@ Your game is saved in the browser. Everybody begins in 1953, and gets the same w
 ## The rules
 
 - A draw removes exactly the matching run under the pointer, including across the wheel's seam, and leaves the other tickets in order. The wheel stops dead, with no coasting.
-- The big button, the mouse and Space act at once. A touch on the button is one press, however many fingers join it.
-- A finger that lands on the turning wheel stops it dead, and draws that run when it lifts. If it scrolls instead, or a second finger joins it anywhere, nothing is drawn and the game is paused. A tap starts a still wheel, and a swipe or pinch leaves it still. Moving over 16 pixels is a swipe, even with nothing to scroll, and a pen counts as a finger.
+- The mouse and the keyboard act at once.
+- A finger follows the same rules on the wheel and on the big button. One that lands while the wheel is turning stops it dead, and draws that run when it lifts. If it scrolls instead, or a second finger joins it anywhere, nothing is drawn and the game is paused. A tap starts a still wheel, and a swipe or pinch leaves it still. Moving over 16 pixels is a swipe, even with nothing to scroll, and a pen counts as a finger.
 - So a touch draws at most once, and only the run that was under the pointer as the finger landed. Lifting does nothing if it landed during the count, or if another press, a pause or a restart came in between.
 - A press on a button that doesn't work it, such as one that slides off or a right or middle click, leaves Space and Enter doing what they did before. That goes for a dialog's buttons too. A button that you reach with Tab takes both keys.
 - For the first second after a fair's last count ends, a click or tap on the newsletter's buttons does nothing. The keyboard works them at once.
@@ -78,7 +78,8 @@ These hold for every wheel and every game, watched or not. The proofs share some
 - On a still wheel, it only starts the wheel. During the count, or once the wheel is empty or the raffle stopped, it draws nothing.
 - Nothing else on the page draws from your wheel, except playing back a saved game.
 
-**A finger on the wheel**
+**A finger on the wheel or the big button**
+- The press that the mouse makes as it goes down is never made by a finger or a pen.
 - While it holds the wheel, no frame turns it, and lifting is one press at that angle. Once there has been a press, or the hold has been cancelled, lifting does nothing. Cancelling a hold pauses the game.
 
 What counts as a press, a hold, a swipe or a pinch is only tested, and so is that a pause or a restart ends a hold.
@@ -120,6 +121,7 @@ What counts as a press, a hold, a swipe or a pinch is only tested, and so is tha
 - The switch: during a count, between tabs, and when nothing can be saved.
 - The Constable's sign, his words, the marked run and their two seconds.
 - That an abandoned press leaves the focus alone, on each button of the fair, the newsletter and the dialogs. The middle button and a pen are tried on Restart, by test/devices.py.
+- Each rule for a finger, on both the wheel and the big button. That script also slides and lifts a pen on each.
 - The newsletter's first second, and the questions' focus, keys and closing.
 - That a double click or tap doesn't answer "Go on". It's Stet's page that drops the second press, if it comes in about the same place within half a second.
 - The year's button and dialog: its keys, focus, selection and refusal, its closing when another tab changes the game, and that it fits four screens from 320 pixels each way, with and without touch. That a phone offers its number keys is only tested as far as the box asks for them.
@@ -127,7 +129,7 @@ What counts as a press, a hold, a swipe or a pinch is only tested, and so is tha
 - Saving, reloading, damaged saves, two tabs at once, a tab that has been asleep, held keys, several fingers at once, and where the toolbar leaves the focus.
 - That the wheel and its button are in view and stay put, that the board's contents are inside its frame, that the toolbar and the families' names fit, and that the Constable and his words are in view and cover no ticket, on screens from 320 pixels each way.
 
-The browser's own audio is only checked to play without errors, and nobody has listened to it. No test has a long press's menu, or a swipe that the browser doesn't cancel by itself.
+The browser's own audio is only checked to play without errors, and nobody has listened to it. No test has a long press's menu, or a real pen or phone.
 
 ## What's checked as it runs
 

@@ -96,7 +96,7 @@ test "on every screen, a press that doesn't work a button changes nothing, not e
     button = css("{within} button", text: label)
     for slip in Slip.all {
       // The mouse works the big button as it goes down.
-      if label.starts_with("Spin the wheel") and slip is not :right_click { continue }
+      if label.starts_with("Spin the wheel") and slip is :slide_off | :slide_along { continue }
       slip_on(tab, button, slip)
       expect (label, slip, tab.name_of(css(":focus"))) == (label, slip, focused)
       expect tab.screen() == shown and tab.stored(:local, "progress") == saved_game(stops)
@@ -104,11 +104,16 @@ test "on every screen, a press that doesn't work a button changes nothing, not e
   }
 }
 
-test "the mouse brings the keys back to the big button by working it" {
+test "the mouse or a finger brings the keys back to the big button by working it" {
   set_time_limit(120s)
   tab = open_saved("[[0,2]]")
   tab.focus("Restart")
-  if each(true, false) { tab.click(css("#lever")) } else { slide_off(tab, css("#lever")) }
+  match each(0..3) {
+    0 => tab.click(css("#lever"))
+    1 => slide_off(tab, css("#lever"))
+    else => tab.tap(css("#lever"))
+  }
+
   expect tab.is_focused("Stop!")
 }
 

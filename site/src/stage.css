@@ -24,6 +24,7 @@
   box-shadow: 0 5px 0 var(--ink);
   color: var(--ink);
   font: bold 1.6rem var(--font-heading);
+  user-select: none;
   touch-action: manipulation;
   transition: none;
 }

@@ -3,7 +3,6 @@ import browser
 import ./constable { Constable, Objection }
 import ./focus
 import ./game
-import ./sound
 import ./wheel_view { Wheel }
 
 // A finger that strays further than this many pixels is swiping, even if there's nothing to scroll.
@@ -14,9 +13,8 @@ data Landing { id: Int, x: F64, y: F64 }
 // This is for the latest finger to hold the wheel.
 var landing: Landing? = none
 
-// Timing matters, so a press counts as the pointer goes down, and not when it comes up.
+// Timing matters, so the mouse presses as its button goes down, and not when it comes up.
 fn press_with(event: PointerEvent) {
-  if event.button != 0 or is_extra_finger(event) { return }
   focus.give_to_button(event)
   game.press()
 }
@@ -32,10 +30,11 @@ fn is_extra_finger(event: PointerEvent) -> Bool {
 }
 
 // A pen scrolls the page just as a finger does.
-fn land_on_wheel(event: PointerEvent) {
+fn land(event: PointerEvent) {
+  if event.button != 0 { return }
   if not (event.touch or event.pen) {
     press_with(event)
-  } else if event.button == 0 and not is_extra_finger(event) {
+  } else if not is_extra_finger(event) {
     @landing = Landing { id: event.id, x: event.client_x, y: event.client_y }
     game.hold()
   }
@@ -47,6 +46,17 @@ fn follow_finger(event: PointerEvent) {
   if event.id == start.id and distance > widest_tap { game.cancel_hold() }
 }
 
+fn lift(event: PointerEvent) {
+  if event.id != @landing?.id { return }
+  if game.is_held { focus.give_to_button(event) }
+  game.release()
+}
+
+// A menu that opened under a long press would cancel it.
+fn hold_back_menu(event: PointerEvent) {
+  if game.is_held { event.prevent_default() }
+}
+
 // The whole page listens, since a second finger may land anywhere.
 pub fn hear_pointer(event: PointerEvent) {
   if is_extra_finger(event) { game.cancel_hold() }
@@ -54,26 +64,29 @@ pub fn hear_pointer(event: PointerEvent) {
 
 pub view Stage() {
   <section class="stage" class.watched={game.season.is_watched} aria-label="The raffle">
-    // A menu that opened under a long press would cancel it.
     <div
       class="wheel-box"
-      on.pointerdown={land_on_wheel(event)}
+      on.pointerdown={land(event)}
       on.pointermove={follow_finger(event)}
-      on.pointerup={if event.id == @landing?.id { game.release() }}
+      on.pointerup={lift(event)}
       on.pointercancel={game.cancel_hold()}
-      on.contextmenu={if game.is_held { event.prevent_default() }}
+      on.contextmenu={hold_back_menu(event)}
     >
       <Wheel/>
     </div>
-    // A browser may not let a finger resume the sound until it lifts.
+    // Space presses as it goes down, and would click too as it came up on a button that's held.
     <button
       id="lever"
       autofocus
       class.stop={game.is_running}
       aria-disabled={game.award is not none or game.raffle.is_stopped}
-      on.pointerdown={press_with(event)}
-      on.pointerup={sound.resume()}
+      on.pointerdown={land(event)}
+      on.pointermove={follow_finger(event)}
+      on.pointerup={lift(event)}
+      on.pointercancel={game.cancel_hold()}
+      on.contextmenu={hold_back_menu(event)}
       on.keydown.enter={if event.repeat { event.prevent_default() }}
+      on.keyup.space={event.prevent_default()}
       on.click={press_by_key(event)}
     >
       if game.award is some(award) {

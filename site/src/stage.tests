@@ -270,13 +270,16 @@ fn befall(tab: BrowserTab, part: Part, mishap: Mishap) {
 // The page scrolls on the smaller screen, and only downward.
 test "a touch that isn't a tap draws nothing, and leaves the wheel still" {
   set_time_limit(120s)
+  (tab, part) = (open_game(), each(Part.all))
+
+  // The button is near the foot of the screen.
+  room_below = if part == :lever { 40.0 } else { 100.0 }
   mishaps: List<Mishap> = [
-    :swipe(0.0, -200.0), :swipe(0.0, -30.0), :swipe(0.0, 100.0), :swipe(-100.0, 0.0),
+    :swipe(0.0, -200.0), :swipe(0.0, -30.0), :swipe(0.0, room_below), :swipe(-100.0, 0.0),
     :there_and_back, :pinch, :second_finger("#lever"), :second_finger("h1"),
     :second_finger(".toolbar"), :incoming_call, :key("p"), :key("r"), :looking_away, :other_tab,
   ]
   ((width, height), is_turning) = (each((390, 664), (1280, 800)), each(true, false))
-  (tab, part) = (open_game(), each(Part.all))
   tab.resize(width, height)
   for mishap in mishaps {
     tab.scroll_by(css("html"), 0.0, -2000.0)
@@ -322,4 +325,14 @@ test "the mouse acts as its button goes down, and doesn't disturb a finger by mo
   wait_for_award(tab)
   tab.pointer_down()
   expect stubs(tab).size == 2
+}
+
+// A browser clicks a button that looks pressed when Space comes up, whatever made it look so.
+test "Space is one press, even while the big button is held down" {
+  set_time_limit(120s)
+  tab = open_game()
+  tab.point_at(css("#lever"), 100.0, 30.0)
+  tab.pointer_down()
+  for key in ["p", "space"] { tab.press(key) }
+  expect stubs(tab).is_empty() and tab.is_visible("Stop!")
 }
