@@ -61,6 +61,9 @@ class Tab:
         self.call("Input.dispatchMouseEvent", type=f"mouse{step}", button=button, clickCount=1,
                   pointerType=device, **place)
 
+    def touch(self, step, *places):
+        self.call("Input.dispatchTouchEvent", type=f"touch{step}", touchPoints=places)
+
     def press_space(self):
         for step in ["keyDown", "keyUp"]:
             self.call("Input.dispatchKeyEvent", type=step, key=" ", code="Space",
@@ -84,7 +87,6 @@ def slide_pen_off(tab, place):
 
 def test_space_spins_after_an_abandoned_press_on_restart(tab):
     for abandon in [middle_click, slide_pen_off]:
-        print(abandon.__name__)
         tab.load("[[0,2]]")
         abandon(tab, tab.middle_of("button", "Restart"))
         tab.press_space()
@@ -105,6 +107,18 @@ def test_a_pen_draws_by_lifting_and_not_by_sliding(tab):
         tab.expect("JSON.parse(localStorage.progress).stops[0].length", 4)
 
 
+def test_a_finger_that_joins_a_pen_draws_nothing(tab):
+    for part in [".hub", "#lever", "h1"]:
+        tab.load("[[0,2,4]]")
+        place = tab.middle_of("#lever")
+        tab.press_space()
+        tab.point("Pressed", place, device="pen")
+        tab.touch("Start", tab.middle_of(part))
+        tab.touch("End")
+        tab.point("Released", place, device="pen")
+        tab.expect(f"[{LEVER}, {SCORE}]", ["Spin the wheel", "17"])
+
+
 def main():
     names = [os.environ.get("CHROME"), os.environ.get("CHROME_PATH"), "chromium", "google-chrome"]
     chromium = next((name for name in names if name and shutil.which(name)), None)
@@ -122,6 +136,7 @@ def main():
                      deviceScaleFactor=1, mobile=False)
             test_space_spins_after_an_abandoned_press_on_restart(tab)
             test_a_pen_draws_by_lifting_and_not_by_sliding(tab)
+            test_a_finger_that_joins_a_pen_draws_nothing(tab)
         finally:
             tab.browser.stdin.close()
             tab.browser.wait()
