@@ -121,7 +121,7 @@ What counts as a press, a hold, a swipe or a pinch is only tested, and so is tha
 - The switch: during a count, between tabs, and when nothing can be saved.
 - The Constable's sign, his words, the marked run and their two seconds.
 - That an abandoned press leaves the focus alone, on each button of the fair, the newsletter and the dialogs. The middle button and a pen are tried on Restart, by test/devices.py.
-- Each rule for a finger, on both the wheel and the big button. That script also slides and lifts a pen on each.
+- Each rule for a finger, on both the wheel and the big button. That script also slides and lifts a pen on each, and has a finger join one.
 - The newsletter's first second, and the questions' focus, keys and closing.
 - That a double click or tap doesn't answer "Go on". It's Stet's page that drops the second press, if it comes in about the same place within half a second.
 - The year's button and dialog: its keys, focus, selection and refusal, its closing when another tab changes the game, and that it fits four screens from 320 pixels each way, with and without touch. That a phone offers its number keys is only tested as far as the box asks for them.

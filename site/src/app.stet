@@ -21,7 +21,13 @@ claim never uses Season.draw except [game.work_wheel, Progress.replay]
 claim never uses Raffle.draw except [Season.draw, Raffle.played_perfectly]
 
 // A finger or a pen may be about to scroll, so wherever it lands, it can only press by lifting.
-claim never uses game.press except [controls.use, stage.press_by_key, stage.press_with, game.release]
+claim never uses game.press except [
+  controls.use,
+  stage.press_by_key,
+  stage.press_with,
+  game.release,
+]
+
 claim before stage.press_with(event) { not (event.touch or event.pen) }
 
 // Only a move in a game saves it, so switching between the two writes over neither.

@@ -23,7 +23,8 @@ pub var angle: Angle = middle_of(0, @season.raffle.dealt.size)
 pub var is_running = false
 pub var award: Award? = none
 
-// Whether a finger is on the wheel or its button, and everything is still just as it was when that landed.
+// Whether a finger is on the wheel or its button, and everything is still just as it was when that
+// landed.
 pub var is_held = false
 
 // Where the other game's wheel was left, unless another tab has played it since.

@@ -20,8 +20,7 @@ pub const good_year =
   "[[0,2,0,0],[0,3,3,0,0,0],[5,9,8,0,2,0,0],[0,0,5,13,11,8,0,0],[0,0,0,3,8,9,8,12,0,0]]"
 
 // And these have no rosette.
-pub const bad_year =
-  "[[1,4,6,0,0,0],[1,4,7,0,0,0,0,0],[0,2,6,0,0,0,0,0,0],[2,4,14,15,0,0,0,0,0,0,0],[7,8,14,15,0,0,0,0,0,0,0,0]]"
+pub const bad_year = "[[1,4,6,0,0,0],[1,4,7,0,0,0,0,0],[0,2,6,0,0,0,0,0,0],[2,4,14,15,0,0,0,0,0,0,0],[7,8,14,15,0,0,0,0,0,0,0,0]]"
 
 // A saved game in 1953, with stops such as "[[0,2,0,0],[1]]".
 pub fn saved_game(stops: Str) -> Text { "\{\"year\":1953,\"stops\":{stops}\}" }

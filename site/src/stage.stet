@@ -25,7 +25,9 @@ fn press_by_key(click: PointerEvent) {
 }
 
 // A finger that lands while another is down is part of the same touch, such as a pinch.
+// The browser counts fingers and pens apart, so it can't say when one joins the other.
 fn is_extra_finger(event: PointerEvent) -> Bool {
+  if game.is_held and event.id != @landing?.id { return event.touch or event.pen }
   event.touch and browser.event_of(event.handle)?.as<browser.PointerEvent>()?.is_primary == false
 }
 
