@@ -1,6 +1,6 @@
 // What covers what, as the page scrolls.
 import test_tabs { BoundingBox, BrowserTab, css }
-import ./player { open_saved, saved_game }
+import ./player { open_saved, open_watched, play, saved_game }
 
 with test_tabs
 
@@ -45,4 +45,43 @@ test "however far a small sideways screen scrolls, \"Stop!\" draws and the year 
   }
 
   expect drawn > 0 and opened > 0
+}
+
+// Scrolls from the top of the page to its foot, and looks at each step.
+fn expect_nothing_covered(tab: BrowserTab, width: Int, height: Int, stage_parts: Int) {
+  tab.resize(width, height)
+  tab.scroll_by(css("html"), 0.0, -2000.0)
+  var last_top: F64? = none
+  loop {
+    (stage, others) = (
+      tab.bounding_boxes(css(".wheel, #lever, .constable, .sign, .objection")),
+      tab.bounding_boxes(css(".board, .crowd")),
+    )
+    covered = stage.count(part => others.any(other => part.overlaps(other)))
+    expect (width, height, stage.size, others.size, covered) == (width, height, stage_parts, 2, 0)
+    if last_top == others[0].y { return }
+    last_top = others[0].y
+    tab.scroll_by(css("html"), 0.0, 60.0)
+  }
+}
+
+// These include the sizes on both sides of where the styles change.
+const other_screens = [
+  (320, 320), (321, 320), (384, 320), (384, 383), (639, 638), (640, 320), (667, 375), (390, 664),
+  (831, 900), (832, 900), (1024, 479), (1024, 640), (1920, 320),
+]
+
+// The games are a new one, one that he is stopping, and one with ten draws on the board.
+test "on any screen, however far it's scrolled, the stage is clear of the board and the crowd" {
+  set_time_limit(120s)
+  (stops, is_stopped) = each(
+    ("[[]]", false),
+    ("[[]]", true),
+    ("[[0],[10,9],[0,0,4,3,0,0,0],[0,0,0,0,8,6,3,0,0],[1,1,4,1,3,0,0,4,0,0]]", false),
+  )
+  tab = open_watched(stops)
+  if is_stopped { play(tab, [0]) }
+  for (width, height) in if each(true, false) { small_screens[..] } else { other_screens[..] } {
+    expect_nothing_covered(tab, width, height, if is_stopped { 5 } else { 4 })
+  }
 }
