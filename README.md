@@ -31,6 +31,7 @@ Your game is saved in the browser. Everybody begins in 1953, and gets the same w
 - A streak makes the news if it takes at least two thirds of the Luckhursts' tickets. Colonel Pike remarks on their last draw only if that draw did so. Otherwise Granny says that it was hardly worth bringing the wheelbarrow.
 - With Sound on, any key, click or tap that works the wheel resumes audio that the browser has suspended. The notes that were missed aren't played late.
 - On any screen from 320 pixels each way, the board's figures and labels stay inside its frame, the toolbar fits, and the families' names don't overlap.
+- On those screens, however far the page is scrolled, the board and the crowd never overlap the tickets, the big button, or the Constable's sign and words. The wheel may scroll out of view, with its button and sign.
 - A year's wheels never change. A saved game is only its year and where the pointer stopped, so changing a deal would change people's games.
 - The limits for rosettes, news and moods are each written here, in the code and in a claim, so one has to be changed in all three. The Constable's limit repeats the one for news.
 - A damaged save is played back as far as it makes sense, or else begins 1953, without a word. The next draw saves over it.
@@ -128,6 +129,7 @@ What counts as a press, a hold, a swipe or a pinch is only tested, and so is tha
 - That a press resumes suspended sound, with a stand-in for the browser's audio.
 - Saving, reloading, damaged saves, two tabs at once, a tab that has been asleep, held keys, several fingers at once, and where the toolbar leaves the focus.
 - That the wheel and its button are in view and stay put, that the board's contents are inside its frame, that the toolbar and the families' names fit, and that the Constable and his words are in view and cover no ticket, on screens from 320 pixels each way.
+- That the board and the crowd stay clear of the wheel, its button and the Constable as the page scrolls, on twenty sizes of screen.
 
 The browser's own audio is only checked to play without errors, and nobody has listened to it. No test has a long press's menu, or a real pen or phone.
 
@@ -137,7 +139,7 @@ A saved game's stops are checked as they're played back, and it's cut short at t
 
 ## The code
 
-It's all in site/src, where a file's tests and styles have the same name as it does. The tests of swapping games are in switch.tests, and those of going on to a new year in new_year.tests.
+It's all in site/src, where a file's tests and styles have the same name as it does. Those that cross several files are in switch.tests, new_year.tests and scrolling.tests.
 
 | Files | What they have |
 |-|-|

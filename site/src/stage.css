@@ -38,8 +38,8 @@ kbd { border: 1px solid; background: none; color: inherit; font-size: 0.75rem }
 
 @media (hover: none) or (width < 40rem) { kbd { display: none } }
 
-/* The crowd is underneath here, so the wheel keeps to the top of the board. */
-@media (width < 40rem) and (orientation: landscape) { .stage { top: 0; align-self: start } }
+/* The crowd is underneath here, so the wheel stands at the top, and scrolls away with the page. */
+@media (width < 40rem) and (orientation: landscape) { .stage { align-self: start } }
 
 @media (height < 30rem) {
   .stage { --lever-height: 2.6rem }
