@@ -1,7 +1,7 @@
 import test_tabs { BoundingBox, BrowserTab, css, open_blank_tab, role, wait }
 import ./player {
-  christmas_after, degrees_a_second, open_game, open_saved, open_watched, play, rotation,
-  saved_game, wheel_on,
+  bad_year, christmas_after, degrees_a_second, good_year, open_game, open_saved, open_watched, play,
+  rotation, saved_game, wheel_on,
 }
 
 with test_tabs
@@ -115,14 +115,33 @@ test "a year that's refused stays in the box and changes nothing" {
 
 test "Y and Enter at the last newsletter play the same year again" {
   set_time_limit(120s)
-  tab = open_saved(
-    "[[1,4,6,0,0,0],[1,4,7,0,0,0,0,0],[0,2,6,0,0,0,0,0,0],[2,4,14,15,0,0,0,0,0,0,0],[7,8,14,15,0,0,0,0,0,0,0,0]]"
-  )
+  tab = open_saved(bad_year)
   expect tab.is_visible("The year's total was 402, against a par of 986.")
   expect tab.is_visible("Suspicion 14%")
   for key in ["y", "enter"] { tab.press(key) }
   expect_easter(tab, 1953, "FLLPPPLLBBLLLF", 66)
   expect tab.stored(:local, "progress") == saved_game("[[]]")
+}
+
+test "on a phone, the dateline's year plays the same year again, and asks about its rosettes" {
+  set_time_limit(120s)
+  stops = each(bad_year, good_year)
+  tab = open_saved(stops)
+  tab.resize(390, 664)
+  wait(1s)
+  shown = tab.screen()
+  tab.tap(css(".dateline button", text: "1953"))
+  expect tab.is_visible(title) and tab.value("Year") == "1953"
+  wait(1s)
+  tab.tap("Restart at Easter")
+  if stops == bad_year {
+    expect_easter(tab, 1953, "FLLPPPLLBBLLLF", 66)
+  } else {
+    expect tab.is_visible(question)
+    wait(1s)
+    tab.tap("Keep it")
+    expect tab.screen() == shown and tab.stored(:local, "progress") == saved_game(good_year)
+  }
 }
 
 test "only the game that's being played restarts" {
