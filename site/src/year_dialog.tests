@@ -1,8 +1,9 @@
 import test_tabs { BoundingBox, BrowserTab, css, open_blank_tab, role, wait }
 import ./player {
-  bad_year, christmas_after, degrees_a_second, good_year, open_game, open_saved, open_watched, play,
-  rotation, saved_game, wheel_on,
+  bad_year, christmas_after, degrees_a_second, good_year, open_game, open_season, open_saved,
+  open_watched, play, rotation, saved_game, wheel_on,
 }
+import ./playing { season_after }
 
 with test_tabs
 
@@ -142,6 +143,19 @@ test "on a phone, the dateline's year plays the same year again, and asks about 
     tab.tap("Keep it")
     expect tab.screen() == shown and tab.stored(:local, "progress") == saved_game(good_year)
   }
+}
+
+// The screens are each fair's wheel and newsletter, in both games.
+test "on every screen, the year is a button that does what Y does" {
+  set_time_limit(120s)
+  var season = season_after(each("b", "PP", "bPb", "PPPP", "bPbPb"), is_watched: each(false, true))
+  if each(false, true) { season.move_on() }
+  tab = open_season(season)
+  tab.press("y")
+  asked = tab.screen()
+  tab.press("escape")
+  tab.click(role(:button, "{season.year}"))
+  expect tab.is_visible(title) and tab.screen() == asked
 }
 
 test "only the game that's being played restarts" {
