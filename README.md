@@ -11,7 +11,7 @@ It's a page of HTML and SVG, written in Stet. Stet's pages are experimental, and
 
 ## How to play
 
-Press Space, the wheel or the big button to spin, and again to draw. P pauses, R restarts the fair, Y or the year on the scoreboard restarts from any year, and ? opens the help. **Slow** halves the speed, and **Tips** marks a best run to draw next. Neither affects your score. **Constable** swaps to a second game on the same wheels, in which the Luckhursts can be caught.
+Press Space, the wheel or the big button to spin, and again to draw. P pauses, R restarts the fair, Y or the year on the scoreboard or the newsletter restarts from any year, and ? opens the help. **Slow** halves the speed, and **Tips** marks a best run to draw next. Neither affects your score. **Constable** swaps to a second game on the same wheels, in which the Luckhursts can be caught.
 
 Your game is saved in the browser. Everybody begins in 1953, and gets the same wheels in the same year, so results can be compared.
 
@@ -22,7 +22,7 @@ Your game is saved in the browser. Everybody begins in 1953, and gets the same w
 - A finger follows the same rules on the wheel and on the big button. One that lands while the wheel is turning stops it dead, and draws that run when it lifts. If it scrolls instead, or a second finger joins it anywhere, nothing is drawn and the game is paused. A tap starts a still wheel, and a swipe or pinch leaves it still. Moving over 16 pixels is a swipe, even with nothing to scroll, and a pen counts as a finger.
 - So a touch draws at most once, and only the run that was under the pointer as the finger landed. Lifting does nothing if it landed during the count, or if another press, a pause or a restart came in between.
 - A press on a button that doesn't work it, such as one that slides off or a right or middle click, leaves Space and Enter doing what they did before. That goes for a dialog's buttons too. A button that you reach with Tab takes both keys.
-- For the first second after a fair's last count ends, a click or tap on the newsletter's buttons does nothing. The keyboard works them at once.
+- For the first second after a fair's last count ends, a click or tap on the newsletter's buttons, its year included, does nothing. The keyboard works them at once.
 - A restart never wipes a rosette unless you've answered "Start again" for that very result. Once a fair's wheel is empty and it has earned one, even during the last count, R, Restart and "Try this wheel again" first ask "Give back the rosette?". "Keep it" has the focus, and Escape keeps it too. Keys do nothing to the game behind the question, and it closes if another tab changes the game. Any other fair restarts at once. Restarting from a year wipes every fair so far, so it asks if any of them has a rosette.
 - A run scores its length squared.
 - The wheel quickens with each draw, and each fair starts at the same speed. That's 9 turns a minute, and each draw adds 2.
@@ -41,7 +41,7 @@ Your game is saved in the browser. Everybody begins in 1953, and gets the same w
 
 ## Restarting from a year
 
-- The year on the scoreboard is a button. It pauses the game and asks "Restart from which year?", and so does Y, which works at the newsletter too. The box holds this game's year, selected.
+- The year on the scoreboard is a button, and so is the year in every newsletter's dateline. Each pauses the game and asks "Restart from which year?", and so does Y. The box holds this game's year, selected.
 - A year is four of the digits 0 to 9, from 1953 to 9999, and spaces round it are ignored. For anything else the dialog stays open with what you typed, and says "The parish records run from 1953 to 9999." Playing on from 9999 reaches 10000, which can't be chosen.
 - The restart puts the game that you're playing, ordinary or watched, at Easter of that year, and saves it. The wheel is full, still and in view, at its starting speed, and score and suspicion are 0. You may choose the year that you're in.
 - If any fair of the year that you're leaving has a rosette, "Give back the rosette?" comes next, and says how many there are. Only "Start again" restarts, and "Keep it" cancels.
@@ -125,7 +125,7 @@ What counts as a press, a hold, a swipe or a pinch is only tested, and so is tha
 - Each rule for a finger, on both the wheel and the big button. That script also slides and lifts a pen on each, and has a finger join one.
 - The newsletter's first second, and the questions' focus, keys and closing.
 - That a double click or tap doesn't answer "Go on". It's Stet's page that drops the second press, if it comes in about the same place within half a second.
-- The year's button and dialog: its keys, focus, selection and refusal, its closing when another tab changes the game, and that it fits four screens from 320 pixels each way, with and without touch. That a phone offers its number keys is only tested as far as the box asks for them.
+- The year's buttons and dialog: its keys, focus, selection and refusal, its closing when another tab changes the game, and that it fits four screens from 320 pixels each way, with and without touch. That a phone offers its number keys is only tested as far as the box asks for them.
 - That a press resumes suspended sound, with a stand-in for the browser's audio.
 - Saving, reloading, damaged saves, two tabs at once, a tab that has been asleep, held keys, several fingers at once, and where the toolbar leaves the focus.
 - That the wheel and its button are in view and stay put, that the board's contents are inside its frame, that the toolbar and the families' names fit, and that the Constable and his words are in view and cover no ticket, on screens from 320 pixels each way.

@@ -33,7 +33,7 @@ dd { margin: 0; font: bold 2.1rem / 1.1 var(--font-heading); font-variant-numeri
 }
 
 .year:hover { background: white }
-.year:focus-visible { outline-color: var(--gold) }
+.board .year:focus-visible { outline-color: var(--gold) }
 
 .draws { display: flex; flex-wrap: wrap; gap: 0.35rem; margin: 0; padding: 0; list-style: none }
 .draws li { display: flex; flex-wrap: wrap; align-items: center; margin: 0; font: bold 0.9rem var(--font-sans) }

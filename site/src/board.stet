@@ -12,7 +12,10 @@ pub view Board() {
   <section class="board" aria-label="Scoreboard">
     <header>
       <h2>{fair.title}</h2>
-      <p><YearButton/> " · fair {Int(fair) + 1} of {Fair.all.size}"</p>
+      <p>
+        <YearButton on.click={controls.ask_for_year()}/>
+        " · fair {Int(fair) + 1} of {Fair.all.size}"
+      </p>
     </header>
     <dl>
       <div class="score"><dt>"Score"</dt><dd>"{game.raffle.score}"</dd></div>
@@ -43,13 +46,13 @@ pub view Board() {
 }
 
 // Space works the button that has the focus, and not the wheel.
-view YearButton() {
+pub view YearButton(...button) {
   <button
     class="year"
     title="Restart from any year"
     aria-haspopup="dialog"
     on.keydown={if event.key == " " { event.stop_propagation() }}
-    on.click={controls.ask_for_year()}
+    ...
   >
     "{game.season.year}"
   </button>

@@ -246,7 +246,8 @@ view Help() {
     </p>
     <p>
       "Everybody gets the same wheels in the same year. To try a friend's, or have another go at "
-      "your own, press the " <b>"year"</b> " on the scoreboard."
+      "your own, press the " <b>"year"</b> " on the scoreboard. The one in a newsletter's dateline "
+      "does the same."
     </p>
     <shortcuts.Sheet commands={@commands}/>
     <button class="primary" on.click={close_help()}>"Mum's the word"</button>

@@ -74,24 +74,24 @@ fn slip_on(tab: BrowserTab, button: Str, slip: Slip) {
 }
 
 // Space and Enter go to whatever has the focus. The buttons are found on the page, so that a new
-// one is tried too. A screen is a saved game and the keys that are then pressed.
+// one is tried too. A screen is a saved game, and the keys that are then pressed.
 test "on every screen, a press that doesn't work a button changes nothing, not even the focus" {
   set_time_limit(120s)
-  (stops, keys) = each(
-    ("[[0,2]]", ""),
-    ("[[0,2]]", "shift+tab shift+tab shift+tab"),
-    ("[[1,4,6,0,0,0]]", ""),
-    (good_year, ""),
-    (good_year, "r"),
-    (good_year, "tab tab tab enter"),
-    ("[[0,2]]", "y"),
-    ("[[0,2]]", "?"),
+  (stops, keys, focused) = each(
+    ("[[0,2]]", "", "Spin the wheel"),
+    ("[[0,2]]", "shift+tab shift+tab shift+tab", "Sound"),
+    ("[[1,4,6,0,0,0]]", "", "The parish newsletter"),
+    (good_year, "", "The parish newsletter"),
+    (good_year, "r", "Keep it"),
+    (good_year, "tab tab tab tab tab enter", "Not yet"),
+    ("[[0,2]]", "y", "Year"),
+    ("[[0,2]]", "?", "How to rig a raffle"),
   )
   tab = open_saved(stops)
   wait(1s)
   for key in keys.words() { tab.press(key) }
   within = if tab.count(css("dialog")) == 1 { "dialog" } else { ".page" }
-  (shown, focused) = (tab.screen(), tab.name_of(css(":focus")))
+  shown = tab.screen()
   for label in tab.texts(css("{within} button")) {
     button = css("{within} button", text: label)
     for slip in Slip.all {

@@ -23,7 +23,7 @@ h2 { font: bold clamp(1.6rem, 4vw, 2.6rem) / 1.05 var(--font-heading); text-tran
 h3, .dateline { font: bold 0.8rem / 1.7 var(--font-heading); letter-spacing: 0.1em; text-transform: uppercase }
 h3 { border-bottom: 1px solid }
 .masthead { font: italic bold clamp(2rem, 4vw, 2.5rem) / 1.2 var(--font-heading) }
-.dateline { border-top: 1px solid; border-bottom: 4px double }
+.dateline { padding-block: 0.2rem; border-top: 1px solid; border-bottom: 4px double }
 
 article, aside { display: grid; gap: 0.6rem; align-content: start }
 aside { padding-left: 1.4rem; border-left: 1px solid }
@@ -64,6 +64,6 @@ footer button { min-height: 2.6rem; border: 2px solid var(--ink); font: bold 1.0
 @media (width < 44rem) {
   #newsletter { grid-template-columns: minmax(0, 1fr) }
   aside { padding: 0; border: none }
-  .dateline { font-size: 0.7rem; letter-spacing: 0 }
+  .dateline { padding-block: 0.1rem; font-size: 0.7rem; line-height: 1.2; letter-spacing: 0 }
   footer button { flex: 1; padding-inline: 0.4rem; font-size: 0.9rem; white-space: normal }
 }

@@ -1,6 +1,6 @@
 // The parish newsletter, which takes the wheel's place once a raffle is over.
 import ./annual { AnnualReport }
-import ./board { Draws, Suspicion }
+import ./board { Draws, Suspicion, YearButton }
 import ./controls
 import ./family { Family }
 import ./game
@@ -22,7 +22,9 @@ pub view Newsletter() {
     <header>
       <p class="masthead">"The Parish Pump"</p>
       <p class="dateline">
-        "Much Fiddling · {game.season.fair().month} {game.season.year} · Twopence"
+        "Much Fiddling · {game.season.fair().month} "
+        <YearButton on.click={if not game.is_stray(event) { controls.ask_for_year() }}/>
+        " · Twopence"
       </p>
     </header>
     <h2>{@story.headline}</h2>

@@ -1,8 +1,10 @@
-import test_tabs { css, wait }
+import json
+import test_tabs { css, open_blank_tab, wait }
 import ./player {
   christmas_after, draw_last_run, open_game, open_saved, open_season, open_watched, play, wheel_on,
 }
 import ./playing { season_after }
+import ./progress { Progress }
 
 with test_tabs
 
@@ -91,13 +93,13 @@ test "a tap too many after the last draw neither wipes the prize nor skips the n
 // The year's last newsletter has the most buttons.
 test "each of the newsletter's buttons ignores clicks and taps for a second, and then works" {
   set_time_limit(120s)
-  (is_tap, place) = (each(false, true), each(0..3))
+  (is_tap, place) = (each(false, true), each(0..4))
   tab = open_game()
   tab.set_reduced_motion(true)
   tab.store(:local, "progress", christmas_after("0,3,0,4,3,0,0,0,0,0,0,0,0,0"))
   draw_last_run(tab)
   (buttons, shown) = (tab.texts(css("#newsletter button")), tab.screen())
-  expect buttons.size == 3
+  expect buttons.size == 4
   for (delay, works) in [(0ms, false), (900ms, false), (150ms, true)] {
     wait(delay)
     if is_tap { tab.tap(buttons[place]) } else { tab.click(buttons[place]) }
@@ -106,6 +108,44 @@ test "each of the newsletter's buttons ignores clicks and taps for a second, and
     // If the button took the focus, one Space too many would work it.
     if not works { expect tab.is_focused(css("#newsletter")) }
   }
+}
+
+test "the dateline's year ignores a tap at first, and cancelling its dialog keeps the result" {
+  set_time_limit(120s)
+  tab = open_saved("[[0,2,0]]")
+  tab.set_reduced_motion(true)
+  draw_last_run(tab)
+  for (delay, works) in [(500ms, false), (1s, true)] {
+    wait(delay)
+    tab.tap("1953")
+    expect tab.is_visible("Restart from which year?") == works
+  }
+
+  tab.click("Cancel")
+  expect tab.texts(css(".result p")) == ["66 against a par of 66"]
+  expect tab.is_focused(css("#newsletter"))
+}
+
+// September has the longest name. The buttons that are pinned below may take three lines.
+test "the whole dateline can be read on the smallest screen, and its year is easy to press" {
+  set_time_limit(120s)
+  tab = open_blank_tab()
+  if each(false, true) { tab.add_touch_screen() }
+  tab.visit("/")
+  tab.store(:local, "progress", json.encode(Progress.of(season_after(each("P", "PP", "PPPP")))))
+  tab.resize(320, 320)
+  wait(1s)
+  (line, year) = (tab.bounding_box(css(".dateline")), tab.bounding_box("1953"))
+  expect 0.0 <= line.x and line.x + line.width <= 320.0 and min(year.width, year.height) >= 24.0
+  expect not tab.overflows_horizontally(css("html, .dateline"))
+  expect not line.overlaps(tab.bounding_box(css("footer")))
+}
+
+test "a key on the dateline's year opens its dialog at once" {
+  tab = open_saved("[[0,2,0]]")
+  draw_last_run(tab)
+  tab.press_in("1953", each("space", "enter"))
+  expect tab.is_visible("Restart from which year?")
 }
 
 test "the keyboard works the newsletter's buttons at once" {

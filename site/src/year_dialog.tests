@@ -329,6 +329,7 @@ test "the help lists Y, and points out the year's button" {
   tab.press("?")
   expect tab.has_text(role(:dialog), "Restart from any year")
   expect tab.has_text(role(:dialog), "press the year on the scoreboard.")
+  expect tab.has_text(role(:dialog), "The one in a newsletter's dateline does the same.")
 }
 
 fn is_inside(part: BoundingBox, whole: BoundingBox) -> Bool {
