@@ -80,7 +80,7 @@ These hold for every wheel and every game, watched or not. The proofs share some
 - Nothing else on the page draws from your wheel, except playing back a saved game.
 
 **A finger on the wheel or the big button**
-- The press that the mouse makes as it goes down is never made by a finger or a pen.
+- A finger or a pen never presses at once, as the mouse does. The only other presses are a key, a screen reader's click and the end of a hold. That a hold ends by lifting, and not sooner, is only tested.
 - While it holds the wheel, no frame turns it, and lifting is one press at that angle. Once there has been a press, or the hold has been cancelled, lifting does nothing. Cancelling a hold pauses the game.
 
 What counts as a press, a hold, a swipe or a pinch is only tested, and so is that a pause or a restart ends a hold.
@@ -125,7 +125,7 @@ What counts as a press, a hold, a swipe or a pinch is only tested, and so is tha
 - Each rule for a finger, on both the wheel and the big button. That script also slides and lifts a pen on each, and has a finger join one.
 - The newsletter's first second, and the questions' focus, keys and closing.
 - That a double click or tap doesn't answer "Go on". It's Stet's page that drops the second press, if it comes in about the same place within half a second.
-- The year's buttons and dialog: its keys, focus, selection and refusal, its closing when another tab changes the game, and that it fits four screens from 320 pixels each way, with and without touch. That a phone offers its number keys is only tested as far as the box asks for them.
+- The year's buttons, and its dialog's keys, focus, selection and refusal, its closing when another tab changes the game, and that it fits four screens from 320 pixels each way, with and without touch. That a phone offers its number keys is only tested as far as the box asks for them.
 - That a press resumes suspended sound, with a stand-in for the browser's audio.
 - Saving, reloading, damaged saves, two tabs at once, a tab that has been asleep, held keys, several fingers at once, and where the toolbar leaves the focus.
 - That the wheel and its button are in view and stay put, that the board's contents are inside its frame, that the toolbar and the families' names fit, and that the Constable and his words are in view and cover no ticket, on screens from 320 pixels each way.
