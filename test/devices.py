@@ -1,5 +1,6 @@
 #!/usr/bin/env python3
-"""Tries the built site in Chromium with what a page test hasn't got: a middle button, and a pen."""
+"""Tries the built site in Chromium with what a page test hasn't got: a middle button, a pen, and a
+clipboard that's refused."""
 import functools, http.server, json, os, shutil, subprocess, sys, tempfile, threading, time
 
 
@@ -72,6 +73,7 @@ class Tab:
 
 LEVER = "document.querySelector('#lever').textContent.replace('Space', '')"
 SCORE = "document.querySelector('.score dd').textContent"
+GOOD_YEAR = "[[0,2,0,0],[0,3,3,0,0,0],[5,9,8,0,2,0,0],[0,0,5,13,11,8,0,0],[0,0,0,3,8,9,8,12,0,0]]"
 
 
 def middle_click(tab, place):
@@ -119,6 +121,17 @@ def test_a_finger_that_joins_a_pen_draws_nothing(tab):
         tab.expect(f"[{LEVER}, {SCORE}]", ["Spin the wheel", "17"])
 
 
+def test_a_refused_clipboard_is_reported(tab):
+    tab.load(GOOD_YEAR)
+    saved = tab.ask("localStorage.progress")
+    tab.call("Browser.setPermission", permission={"name": "clipboard-write"}, setting="denied")
+    tab.ask("document.querySelector('.verdict button').focus()")
+    tab.press_space()
+    tab.expect("""document.body.innerText.includes("This browser wouldn't copy it.")""", True)
+    tab.expect("document.body.innerText.includes('Copied')", False)
+    tab.expect("localStorage.progress", saved)
+
+
 def main():
     names = [os.environ.get("CHROME"), os.environ.get("CHROME_PATH"), "chromium", "google-chrome"]
     chromium = next((name for name in names if name and shutil.which(name)), None)
@@ -137,6 +150,7 @@ def main():
             test_space_spins_after_an_abandoned_press_on_restart(tab)
             test_a_pen_draws_by_lifting_and_not_by_sliding(tab)
             test_a_finger_that_joins_a_pen_draws_nothing(tab)
+            test_a_refused_clipboard_is_reported(tab)
         finally:
             tab.browser.stdin.close()
             tab.browser.wait()

@@ -38,6 +38,7 @@ test "the report fits a phone" {
 test "the results can be copied" {
   tab = open_at_year_end()
   tab.click("Copy my results")
+  expect tab.is_visible("Copied. Everybody gets the same wheels in the same year.")
   expect tab.copied() == """
     The Suspiciously Lucky Family, 1953
     Easter Tombola: 34/66

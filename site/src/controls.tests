@@ -1,5 +1,7 @@
 import test_tabs { BrowserTab, css, role, wait }
-import ./player { open_game, open_saved, open_watched, play, rotation, saved_game, wheel_on }
+import ./player {
+  degrees_a_second, open_game, open_saved, open_watched, play, rotation, saved_game, wheel_on,
+}
 
 with test_tabs
 
@@ -117,7 +119,25 @@ test "the help explains the Constable in both games, and gives each its own advi
   }
 }
 
+test "the help stays open when another tab saves, and closes on that tab's game" {
+  tab = open_saved("[[0]]")
+  tab.click("Help")
+  tab.store(:local, "progress", saved_game("[[0,2]]"))
+  tab.press("y")
+  expect tab.texts(css("dialog h2")) == ["How to rig a raffle"]
+  tab.press("escape")
+  expect tab.count(css("dialog")) == 0 and tab.is_focused("Spin the wheel")
+  expect wheel_on(tab) == "LLLLBBLLL" and degrees_a_second(tab) == 0.0
+  expect tab.texts(css(".score dd")) == ["13"]
+}
+
 const question = "Give back the rosette?"
+
+test "the question about one fair's rosette has no second line" {
+  tab = open_saved("[[0,2,0,0]]")
+  tab.press("r")
+  expect tab.texts(css("dialog")) == ["{question} Keep it Start again"]
+}
 
 test "R and Restart ask before they wipe a first prize" {
   tab = open_saved("[[0,2,0,0]]")
@@ -240,6 +260,14 @@ test "a restart doesn't wipe a rosette that this tab hasn't heard of" {
   tab.press("r")
   expect tab.stored(:local, "progress") == saved_game("[[0,2,0,0]]")
   expect tab.texts(css(".result p")) == ["66 against a par of 66"]
+}
+
+test "a restart that finds another tab at a later fair restarts that one, and keeps the rosette" {
+  tab = open_saved("[[0,2]]")
+  tab.store(:local, "progress", saved_game("[[0,2,0,0],[0]]"), is_heard: false)
+  tab.press("r")
+  expect tab.count(css("dialog")) == 0 and wheel_on(tab) == "TLLLBFFLLPTPLLLLTT"
+  expect tab.stored(:local, "progress") == saved_game("[[0,2,0,0],[]]")
 }
 
 test "a rosette that couldn't be saved is still asked about, and can be given back" {

@@ -1,6 +1,8 @@
 // What Space and Enter do after a press that came to nothing.
 import test_tabs { BrowserTab, css, wait }
-import ./player { good_year, open_saved, saved_game, wait_for_award, wait_for_ticket, wheel_on }
+import ./player {
+  degrees_a_second, good_year, open_saved, saved_game, wait_for_award, wait_for_ticket, wheel_on,
+}
 
 with test_tabs
 
@@ -121,4 +123,13 @@ test "a click that works \"Copy my results\" gives it the focus" {
   tab = open_saved(good_year)
   tab.click("Copy my results")
   expect tab.is_focused("Copy my results")
+}
+
+test "a click on the bare page clears the focus, so Enter does nothing and Space still spins" {
+  tab = open_saved("[[0,2]]")
+  tab.click(css("h1"))
+  tab.press("enter")
+  expect tab.count(css(":focus")) == 0 and degrees_a_second(tab) == 0.0
+  tab.press("space")
+  expect degrees_a_second(tab) > 0.0 and tab.texts(css(".score dd")) == ["13"]
 }

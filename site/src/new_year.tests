@@ -83,6 +83,27 @@ test "the watched game asks too, and going on there leaves the ordinary save alo
   expect tab.stored(:local, "progress") == saved_game(good_year)
 }
 
+test "a watched year in which he stopped every fair goes on at once" {
+  tab = open_watched("[[0],[0],[5],[0,0,5],[0,0,0,3,8,8,8,8]]")
+  expect tab.is_visible("The year's total was 0, against a par of 592.")
+  expect tab.is_visible("Suspicion 100%")
+  tab.click("Begin 1954")
+  expect_easter_1954(tab)
+  expect tab.texts(css(".sign")) == ["Limit 4"]
+}
+
+test "if he only stopped Christmas, going on asks about the rest, and trying it again doesn't" {
+  to_harvest = "[3,1,3,0,0],[4,4,1,1,0,0,0],[0,0,4,3,0,0,0],[0,0,0,0,8,6,3,0,0]"
+  tab = open_watched("[{to_harvest},[0,0,0,3,8,8,8,8]]")
+  tab.click("Begin 1954")
+  expect tab.is_visible("You've won 4 rosettes in 1953, and its results won't be kept.")
+  tab.press("escape")
+  tab.click("Try this wheel again")
+  expect tab.count(css("dialog")) == 0 and wheel_on(tab).size == 36
+  expect tab.texts(css(".sign")) == ["Limit 11"]
+  expect tab.stored(:local, "watched") == saved_game("[{to_harvest},[]]")
+}
+
 test "the question names the year that's being left" {
   var season = Season(1960)
   for _ in Fair.all {

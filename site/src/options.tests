@@ -1,5 +1,5 @@
 import test_tabs { css, open_tab }
-import ./player { open_game, play, rotation }
+import ./player { open_game, open_watched, play, rotation, wheel_on }
 
 with test_tabs
 
@@ -53,4 +53,19 @@ test "a tab that slept while Slow was turned on elsewhere catches up" {
   tab.store(:local, "options", `{"is_gentle":true,"has_sound":false}`, is_heard: false)
   tab.show()
   expect tab.texts(css(".board dd")).last() == "4.5"
+}
+
+test "options that were saved by an earlier release still open, and keep their keys" {
+  tab = open_watched("[[3]]")
+  all_but_sound = `{"is_gentle":true,"shows_tips":true,"has_sound":false,"is_watched":true}`
+  tab.store(:local, "options", all_but_sound)
+  tab.reload()
+  expect tab.texts(css("[aria-pressed=true]")) == ["Slow", "Tips", "Constable"]
+  expect tab.texts(css("[aria-pressed=false]")) == ["Sound"]
+  expect wheel_on(tab) == "FLLLLBBLLLF" and tab.count(css(".tip")) == 1
+  expect tab.texts(css(".board dd")) == ["9", "42", "42", "5.5"]
+  tab.click("Slow")
+  expect tab.texts(css(".board dd")) == ["9", "42", "42", "11.0"]
+  expect tab.stored(:local, "options")
+    == `{"is_gentle":false,"shows_tips":true,"has_sound":false,"is_watched":true}`
 }

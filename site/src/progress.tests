@@ -71,6 +71,18 @@ test "a game that was saved by the first release still means the same" with test
   expect tab.stored(:local, "progress") == `{"year":1955,"stops":[[2,4,6,0],[11,3,1]]}`
 }
 
+test "a save that can't be read begins 1953 without a word, until a draw replaces it"
+    with test_tabs {
+  tab = open_game()
+  new_game = tab.screen()
+  tab.store(:local, "progress", "not a save")
+  tab.reload()
+  expect tab.screen() == new_game and tab.is_visible("1953 · fair 1 of 5")
+  expect wheel_on(tab) == "FLLPPPLLBBLLLF"
+  play(tab, [0])
+  expect tab.stored(:local, "progress") == `{"year":1953,"stops":[[0]]}`
+}
+
 test "a reload keeps a draw that was still being counted" with test_tabs {
   tab = open_game()
   tab.press("space")

@@ -114,6 +114,17 @@ test "a year that's refused stays in the box and changes nothing" {
   expect_easter(tab, 9999, "PPPLLTTTLLBLLL", 68)
 }
 
+test "the year after 9999 can be played, but not chosen" {
+  tab = open_game()
+  saved = `{"year":10000,"stops":[[]]}`
+  tab.store(:local, "progress", saved)
+  expect wheel_on(tab) == "FLLLPLLBBLLFFF"
+  tab.press("y")
+  expect tab.value("Year") == "10000"
+  tab.press("enter")
+  expect tab.is_visible(refusal) and tab.stored(:local, "progress") == saved
+}
+
 test "Y and Enter at the last newsletter play the same year again" {
   set_time_limit(120s)
   tab = open_saved(bad_year)
