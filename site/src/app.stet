@@ -7,12 +7,14 @@ import ./focus
 import ./game
 import ./newsletter { Newsletter }
 import ./progress { Progress }
+import ./questions
 import ./raffle { Raffle }
 import ./scenery { Scenery }
 import ./season { Season }
 import ./speaker { Speaker, WebAudio }
 import ./stage { Stage }
 import ./year { parse_year }
+import ./year_dialog { YearDialog }
 
 with Speaker = WebAudio {}
 
@@ -38,24 +40,28 @@ claim never uses game.save except [
   game.move_on,
 ]
 
-// No handler or task wipes a rosette unless it has just asked, and been told to.
+// No handler or task wipes a rosette unless it has just asked, and been told to. That takes a pair
+// of claims for each way to wipe one. The first says that the dialog was answered yes, but can't
+// say what about. The second says that the question was about this very game and move, but would
+// hold even if `is_agreed` asked nothing.
+
+// Restarting a fair wipes its own rosette.
 claim before Season.restart_fair(wiped) {
   wiped.raffle.rosette() is none or dialog.confirm returned true
 }
 
-// And what it wipes is the very result that it asked about.
 claim before Season.restart_fair(wiped) {
-  wiped.raffle.rosette() is none or controls.gives_back_rosette(wiped, _) returned true
+  wiped.raffle.rosette() is none or questions.is_agreed(wiped, :restart_fair) returned true
 }
 
-// A restart from a year wipes the earlier fairs too, so it asks about their rosettes as well.
+// Restarting from a year wipes the earlier fairs' too.
 claim before Season.restart_from(wiped, _) { wiped.rosettes() == 0 or dialog.confirm returned true }
 
-claim before Season.restart_from(wiped, _) {
-  wiped.rosettes() == 0 or controls.gives_back_rosette(wiped, _) returned true
+claim before Season.restart_from(wiped, year) {
+  wiped.rosettes() == 0 or questions.is_agreed(wiped, :restart_from(year)) returned true
 }
 
-// Going on from the last fair wipes them all too.
+// So does going on from the last fair.
 claim before Season.move_on(left) {
   left.next_fair() is not none or left.rosettes() == 0 or dialog.confirm returned true
 }
@@ -63,7 +69,7 @@ claim before Season.move_on(left) {
 claim before Season.move_on(left) {
   left.next_fair() is not none
     or left.rosettes() == 0
-    or controls.leaves_year_behind(left) returned true
+    or questions.is_agreed(left, :move_on) returned true
 }
 
 // No handler or task restarts from a year unless it has just read that year, and accepted it.
@@ -96,6 +102,7 @@ view Page() {
     } else {
       <main class="fairground"><Stage/><Board/><Crowd/></main>
     }
+    if questions.is_choosing_year { <YearDialog/> }
     <dialog.ConfirmDialog/>
     <toasts.ToastList/>
   </div>

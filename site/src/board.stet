@@ -1,8 +1,8 @@
 // The chalkboard beside the wheel.
-import ./controls
 import ./crest { Crest }
 import ./fair { Fair }
 import ./game
+import ./questions
 import ./raffle { Draw }
 import ./wheel
 
@@ -13,7 +13,7 @@ pub view Board() {
     <header>
       <h2>{fair.title}</h2>
       <p>
-        <YearButton on.click={controls.ask_for_year()}/>
+        <YearButton on.click={questions.ask_for_year()}/>
         " · fair {Int(fair) + 1} of {Fair.all.size}"
       </p>
     </header>

@@ -2,18 +2,16 @@
 import icons { Icon }
 import widgets/dialog
 import widgets/shortcuts { Command }
+import ./focus
 import ./game
 import ./options
+import ./questions
 import ./raffle { Rosette }
-import ./season { Season }
-import ./year { Year }
-import ./year_dialog { YearDialog }
 
 type Control = press | pause | restart | year | help
 
 var listener = shortcuts.Listener()
 var is_help_open = false
-var is_choosing_year = false
 
 live commands = [
   Command { id: Control.press, label: "Spin or stop the wheel", keys: "space" },
@@ -24,8 +22,9 @@ live commands = [
 ]
 
 pub fn hear_key(event: KeyEvent) {
-  is_asking = restart_fair.running or @is_choosing_year or restart_from.running or move_on.running
-  if is_asking or (game.is_news_out and event.key == " ") { return }
+  // An open dialog keeps its keys from the page, which is all that Help relies on. A question may
+  // wipe a game, so it has this guard as well.
+  if questions.is_asking or (game.is_news_out and event.key == " ") { return }
   control = @listener.press(event, @commands) else return
 
   // Holding Space mustn't draw run after run.
@@ -36,122 +35,13 @@ fn use(control: Control) {
   match control {
     :press => game.press()
     :pause => game.pause()
-    :restart => restart_fair()
-    :year => ask_for_year()
+    :restart => questions.restart_fair()
+    :year => questions.ask_for_year()
     :help => {
       game.pause()
       @is_help_open = true
     }
   }
-}
-
-pub action restart_fair() {
-  skip if running
-
-  game.read_again()
-  seen = game.season
-  if seen.raffle.rosette() is none {
-    game.restart_fair()
-  } else {
-    on_exit(() => return_focus())
-    if await gives_back_rosette(seen, "") { game.restart_fair() }
-  }
-}
-
-pub fn ask_for_year() {
-  game.pause()
-  @is_choosing_year = true
-}
-
-fn close_year_dialog() {
-  @is_choosing_year = false
-  return_focus()
-}
-
-pub action restart_from(year: Year) {
-  skip if running
-
-  @is_choosing_year = false
-  on_exit(() => return_focus())
-
-  // The year was chosen in place of the game on the screen, and not one that's been saved since.
-  seen = game.season
-  if not is_latest(seen) { return }
-
-  detail = "{winnings_in(seen)}, and this wipes the whole year."
-  if seen.rosettes() == 0 or await gives_back_rosette(seen, detail) {
-    game.restart_from(year)
-
-    // On a phone, the year's button is a long way below the pointer.
-    Window.scroll("html", 0, 0)
-  }
-}
-
-pub action move_on() {
-  skip if running
-
-  seen = game.season
-  if not is_latest(seen) { return }
-  if seen.next_fair() is not none or seen.rosettes() == 0 {
-    game.move_on()
-  } else {
-    on_exit(() => return_focus())
-    if await leaves_year_behind(seen) { game.move_on() }
-  }
-}
-
-fn winnings_in(season: Season) -> Text {
-  "You've won {season.rosettes().with_noun("rosette", "rosettes")} in {season.year}"
-}
-
-fn gives_back_rosette(season: Season, detail: Str) -> Bool {
-  is_given = await dialog.confirm(
-    "Give back the rosette?",
-    detail: detail,
-    accept: "Start again",
-    decline: "Keep it",
-    is_destructive: true,
-  )
-  is_latest(season) and is_given
-}
-
-fn leaves_year_behind(season: Season) -> Bool {
-  is_left = await dialog.confirm(
-    "Leave {season.year} behind?",
-    detail: "{winnings_in(season)}, and its results won't be kept.",
-    accept: "Go on",
-    decline: "Not yet",
-    is_destructive: true,
-  )
-  is_latest(season) and is_left
-}
-
-// A choice is only good for the game that it was made about, which another tab may have saved over.
-fn is_latest(season: Season) -> Bool {
-  game.read_again()
-  game.season == season
-}
-
-// Only another tab can change the game while a question is open.
-task withdraw_question {
-  restart on game.season
-
-  restart_fair.stop()
-  restart_from.stop()
-  move_on.stop()
-  if @is_choosing_year { close_year_dialog() }
-}
-
-fn focus_game() {
-  Window.focus(if game.is_news_out { "newsletter" } else { "lever" })
-}
-
-// A dialog has to have gone before anything behind it can take the focus.
-action return_focus() {
-  skip if running
-
-  await next_draw()
-  focus_game()
 }
 
 pub view Toolbar() {
@@ -162,7 +52,7 @@ pub view Toolbar() {
     role="presentation"
     on.keydown={if event.key == " " { event.stop_propagation() }}
     on.mousedown.prevent={}
-    on.click={if event.click_count > 0 and not event.target_is_self { focus_game() }}
+    on.click={if event.click_count > 0 and not event.target_is_self { focus.give_to_game() }}
   >
     <Tool
       icon={icons.pause}
@@ -198,9 +88,6 @@ pub view Toolbar() {
     <Tool icon={icons.circle_question_mark} label="Help" on.click={use(:help)}/>
   </div>
   if @is_help_open { <Help/> }
-  if @is_choosing_year {
-    <YearDialog year={game.season.year} on.close={close_year_dialog()}/>
-  }
 }
 
 view Tool(icon: icons.Drawing, label: Str, ...button) {
@@ -209,7 +96,7 @@ view Tool(icon: icons.Drawing, label: Str, ...button) {
 
 fn close_help() {
   @is_help_open = false
-  return_focus()
+  focus.return_to_game()
 }
 
 view Help() {

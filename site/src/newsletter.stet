@@ -1,9 +1,9 @@
 // The parish newsletter, which takes the wheel's place once a raffle is over.
 import ./annual { AnnualReport }
 import ./board { Draws, Suspicion, YearButton }
-import ./controls
 import ./family { Family }
 import ./game
+import ./questions
 import ./raffle { Raffle, Rosette }
 import ./report { account_of, audit_of, story_of }
 import ./villager { Villager }
@@ -23,7 +23,7 @@ pub view Newsletter() {
       <p class="masthead">"The Parish Pump"</p>
       <p class="dateline">
         "Much Fiddling · {game.season.fair().month} "
-        <YearButton on.click={if not game.is_stray(event) { controls.ask_for_year() }}/>
+        <YearButton on.click={if not game.is_stray(event) { questions.ask_for_year() }}/>
         " · Twopence"
       </p>
     </header>
@@ -40,10 +40,10 @@ pub view Newsletter() {
     if game.season.next_fair() is none { <AnnualReport/> }
     // The buttons stay in view, except where they would tempt someone to skip the verdict.
     <footer class.pinned={game.season.next_fair() is not none}>
-      <button on.click={if not game.is_stray(event) { controls.restart_fair() }}>
+      <button on.click={if not game.is_stray(event) { questions.restart_fair() }}>
         "Try this wheel again"
       </button>
-      <button class="primary" on.click={if not game.is_stray(event) { controls.move_on() }}>
+      <button class="primary" on.click={if not game.is_stray(event) { questions.move_on() }}>
         if game.season.next_fair() is some(fair) {
           "On to the {fair.title}"
         } else {

@@ -1,24 +1,29 @@
 // The dialog that asks for a year to restart from.
 import browser
 import widgets/dialog
-import ./controls
+import ./game
+import ./questions
 import ./season { first_year }
 import ./year { last_year, parse_year }
 
-pub view YearDialog(year: Int, on.close) {
-  var typed = "{year}"
+pub view YearDialog() {
+  var typed = "{game.season.year}"
   var is_refused = false
 
   fn submit() {
     if parse_year(@typed) is some(chosen) {
-      controls.restart_from(chosen)
+      questions.restart_from(chosen)
     } else {
       @is_refused = true
       Window.focus("year")
     }
   }
 
-  <dialog.Dialog class="year-dialog" aria-labelledby="year-question" on.close={on.close()}>
+  <dialog.Dialog
+    class="year-dialog"
+    aria-labelledby="year-question"
+    on.close={questions.close_year_dialog()}
+  >
     <form on.submit={submit()}>
       <h2 id="year-question">"Restart from which year?"</h2>
       <label>
@@ -42,7 +47,7 @@ pub view YearDialog(year: Int, on.close) {
       }
       <footer>
         <button class="primary">"Restart at Easter"</button>
-        <button type="button" on.click={on.close()}>"Cancel"</button>
+        <button type="button" on.click={questions.close_year_dialog()}>"Cancel"</button>
       </footer>
     </form>
   </dialog.Dialog>
