@@ -89,11 +89,9 @@ view Page() {
     on.keydown={controls.hear_key(event)}
     on.pointerdown={
       stage.hear_pointer(event)
-
-      // A long press can move the focus with no mousedown.
-      if event.touch or event.pen { focus.keep(event) }
+      focus.hear_pointerdown(event)
     }
-    on.mousedown={focus.keep(event)}
+    on.mousedown={focus.hear_mousedown(event)}
   >
     <Scenery fair={game.season.fair()}/>
     <header class="top"><h1>"The " <em>"Suspiciously"</em> " Lucky Family"</h1><Toolbar/></header>

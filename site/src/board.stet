@@ -45,13 +45,11 @@ pub view Board() {
   </section>
 }
 
-// Space works the button that has the focus, and not the wheel.
 pub view YearButton(...button) {
   <button
     class="year"
     title="Restart from any year"
     aria-haspopup="dialog"
-    on.keydown={if event.key == " " { event.stop_propagation() }}
     ...
   >
     "{game.season.year}"

@@ -24,7 +24,7 @@ live commands = [
 pub fn hear_key(event: KeyEvent) {
   // An open dialog keeps its keys from the page, which is all that Help relies on. A question may
   // wipe a game, so it has this guard as well.
-  if questions.is_asking or (game.is_news_out and event.key == " ") { return }
+  if questions.is_asking or focus.is_space_for_browser(event) { return }
   control = @listener.press(event, @commands) else return
 
   // Holding Space mustn't draw run after run.
@@ -45,15 +45,7 @@ fn use(control: Control) {
 }
 
 pub view Toolbar() {
-  // A click on a tool hands the focus back to the game, wherever Tab has left it. Sliding from one
-  // tool to another clicks only the toolbar.
-  <div
-    class="toolbar"
-    role="presentation"
-    on.keydown={if event.key == " " { event.stop_propagation() }}
-    on.mousedown.prevent={}
-    on.click={if event.click_count > 0 and not event.target_is_self { focus.give_to_game() }}
-  >
+  <div class="toolbar" role="presentation" on.click={focus.hear_toolbar_click(event)}>
     <Tool
       icon={icons.pause}
       label="Pause"

@@ -12,13 +12,7 @@ pub view Newsletter() {
   live story = story_of(game.season)
 
   // The page takes the focus, and not a button, so that one Space too many doesn't skip the news.
-  <main
-    id="newsletter"
-    tabindex="-1"
-    autofocus
-    aria-label="The parish newsletter"
-    on.mousedown={if game.is_stray(event) { event.prevent_default() }}
-  >
+  <main id="newsletter" tabindex="-1" autofocus aria-label="The parish newsletter">
     <header>
       <p class="masthead">"The Parish Pump"</p>
       <p class="dateline">
