@@ -5,6 +5,9 @@
 .stage { --lever-width: min(21rem, 80%); --lever-height: 3.75rem }
 .watched { --lever-width: min(21rem, 80%, 70% + 1.4rem); container-type: inline-size }
 
+/* This has no box of its own, so it hears only presses on the wheel and the button. */
+.pressable { display: contents }
+
 .wheel-box {
   width: min(100%, max(9rem, (100dvh - 11.5rem) * 0.9));
   cursor: pointer;

@@ -24,17 +24,21 @@ fn press_by_key(click: PointerEvent) {
   if click.click_count == 0 { game.press() }
 }
 
-// A finger that lands while another is down is part of the same touch, such as a pinch.
-// The browser counts fingers and pens apart, so it can't say when one joins the other.
+// A pen scrolls the page just as a finger does, so it counts as one.
+fn is_finger(event: PointerEvent) -> Bool { event.touch or event.pen }
+
+// A finger that lands while another is down is part of the same touch, such as a pinch. The browser
+// counts fingers and pens apart, so only the hold can say when one joins the other.
 fn is_extra_finger(event: PointerEvent) -> Bool {
-  if game.is_held and event.id != @landing?.id { return event.touch or event.pen }
-  event.touch and browser.event_of(event.handle)?.as<browser.PointerEvent>()?.is_primary == false
+  is_primary = browser.event_of(event.handle)?.as<browser.PointerEvent>()?.is_primary else true
+  joins_finger = event.touch and not is_primary
+  joins_hold = game.is_held and event.id != @landing?.id
+  is_finger(event) and (joins_finger or joins_hold)
 }
 
-// A pen scrolls the page just as a finger does.
 fn land(event: PointerEvent) {
   if event.button != 0 { return }
-  if not (event.touch or event.pen) {
+  if not is_finger(event) {
     press_with(event)
   } else if not is_extra_finger(event) {
     @landing = Landing { id: event.id, x: event.client_x, y: event.client_y }
@@ -64,44 +68,44 @@ pub fn hear_pointer(event: PointerEvent) {
   if is_extra_finger(event) { game.cancel_hold() }
 }
 
+// The wheel and the button each need their own pointerdown and pointermove, since the element that
+// has both captures the pointer. If the box round them did, `lift` couldn't tell where a finger
+// was.
 pub view Stage() {
   <section class="stage" class.watched={game.season.is_watched} aria-label="The raffle">
     <div
-      class="wheel-box"
-      on.pointerdown={land(event)}
-      on.pointermove={follow_finger(event)}
+      class="pressable"
       on.pointerup={lift(event)}
       on.pointercancel={game.cancel_hold()}
       on.contextmenu={hold_back_menu(event)}
     >
-      <Wheel/>
+      <div class="wheel-box" on.pointerdown={land(event)} on.pointermove={follow_finger(event)}>
+        <Wheel/>
+      </div>
+      // Space presses as it goes down, and would click too as it came up on a button that's held.
+      <button
+        id="lever"
+        autofocus
+        class.stop={game.is_running}
+        aria-disabled={game.award is not none or game.raffle.is_stopped}
+        on.pointerdown={land(event)}
+        on.pointermove={follow_finger(event)}
+        on.keydown.enter={if event.repeat { event.prevent_default() }}
+        on.keyup.space={event.prevent_default()}
+        on.click={press_by_key(event)}
+      >
+        if game.award is some(award) {
+          "{award.family().plural} win!"
+        } else if game.raffle.is_stopped {
+          "Stopped"
+        } else if game.is_running {
+          "Stop!"
+        } else {
+          "Spin the wheel"
+        }
+        <kbd aria-hidden="true">"Space"</kbd>
+      </button>
     </div>
-    // Space presses as it goes down, and would click too as it came up on a button that's held.
-    <button
-      id="lever"
-      autofocus
-      class.stop={game.is_running}
-      aria-disabled={game.award is not none or game.raffle.is_stopped}
-      on.pointerdown={land(event)}
-      on.pointermove={follow_finger(event)}
-      on.pointerup={lift(event)}
-      on.pointercancel={game.cancel_hold()}
-      on.contextmenu={hold_back_menu(event)}
-      on.keydown.enter={if event.repeat { event.prevent_default() }}
-      on.keyup.space={event.prevent_default()}
-      on.click={press_by_key(event)}
-    >
-      if game.award is some(award) {
-        "{award.family().plural} win!"
-      } else if game.raffle.is_stopped {
-        "Stopped"
-      } else if game.is_running {
-        "Stop!"
-      } else {
-        "Spin the wheel"
-      }
-      <kbd aria-hidden="true">"Space"</kbd>
-    </button>
     if game.raffle.limit is some(limit) { <Constable limit={limit}/> }
     if game.marked_run is some(run) { <Objection length={run.length}/> }
   </section>
