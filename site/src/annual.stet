@@ -57,7 +57,6 @@ pub view AnnualReport() {
       </p>
       <button
         on.click={
-          if game.is_stray(event) { return }
           focus.give_to_button(event)
           copy_results()
         }

@@ -2,6 +2,7 @@
 // or the newsletter. Tab can take it to any button, but a press on one may yet come to nothing, so
 // that can't be left to move it, as a browser would.
 import browser
+import ./ending
 import ./game
 
 // Space works the wheel, even if nothing has the focus. But it's left to the browser on one of the
@@ -13,7 +14,7 @@ pub fn is_space_for_browser(event: KeyEvent) -> Bool {
 
 // The whole page listens for these two, so that they cover every button.
 pub fn hear_mousedown(event: PointerEvent) {
-  is_stray = game.is_stray(event) and is_within(event.handle, "#newsletter")
+  is_stray = ending.is_stray(event.click_count) and is_within(event.handle, "#newsletter")
   if is_stray or is_within(event.handle, "button, .toolbar") { event.prevent_default() }
 }
 

@@ -1,6 +1,7 @@
 // The game in progress: the season, and the wheel that's turning.
 import storage
 import ./award { Award }
+import ./ending
 import ./limit { longest_lucky_run }
 import ./options
 import ./progress { Progress }
@@ -31,11 +32,11 @@ pub var is_held = false
 var other_angle: Angle? = none
 
 pub live raffle = @season.raffle
-pub live is_news_out = @raffle.is_over() and @award is none and not tell_off.running
+pub live is_news_out = @raffle.is_over() and @award is none and ending.phase != :objection
 pub live speed = speed_after(@raffle.draws.size, options.is_gentle)
 
 // The run that the Constable is objecting to, for as long as he's speaking.
-pub live marked_run = if tell_off.running { some(longest_lucky_run(@raffle.tickets)) } else { none }
+pub live marked_run = if ending.phase == :objection { some(longest_lucky_run(@raffle.tickets)) } else { none }
 
 pub live layout =
   @award?.layout() else lay_out(@raffle.tickets, List.filled(@raffle.tickets.size, 1.0))
@@ -184,26 +185,9 @@ fn load(is_watched: Bool) {
 
 fn reset_wheel() {
   pause()
-  tell_off.stop()
+  ending.drop_objection()
   @award = none
   @angle = middle_of(0, @raffle.dealt.size)
-}
-
-// A raffle that he has stopped stays in view for a moment, between the count and the newsletter.
-action tell_off() {
-  restart if running
-
-  await sleep(2s)
-  let_news_land()
-}
-
-// The newsletter's buttons can appear where the big button was, just as someone presses it again.
-pub fn is_stray(click: PointerEvent) -> Bool { let_news_land.running and click.click_count > 0 }
-
-action let_news_land() {
-  restart if running
-
-  await sleep(1s)
 }
 
 task pause_when_away {
@@ -238,9 +222,7 @@ fn advance(milliseconds: F64) {
     if award.counted() > counted { sound.chime(award.counted()) }
     @angle = award.angle()
     if award.is_done() { @award = none }
-    if @is_news_out {
-      if @raffle.is_stopped { tell_off() } else { let_news_land() }
-    }
+    if @award is none and @raffle.is_over() { ending.begin(is_stopped: @raffle.is_stopped) }
   } else {
     last_ticket = pointer()
     @angle = turned(@angle, @speed, milliseconds)

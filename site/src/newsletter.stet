@@ -1,6 +1,8 @@
 // The parish newsletter, which takes the wheel's place once a raffle is over.
+import browser
 import ./annual { AnnualReport }
 import ./board { Draws, Suspicion, YearButton }
+import ./ending
 import ./family { Family }
 import ./game
 import ./questions
@@ -12,12 +14,18 @@ pub view Newsletter() {
   live story = story_of(game.season)
 
   // The page takes the focus, and not a button, so that one Space too many doesn't skip the news.
-  <main id="newsletter" tabindex="-1" autofocus aria-label="The parish newsletter">
+  <main
+    id="newsletter"
+    tabindex="-1"
+    autofocus
+    aria-label="The parish newsletter"
+    on.mount={drop_stray_clicks(element)}
+  >
     <header>
       <p class="masthead">"The Parish Pump"</p>
       <p class="dateline">
         "Much Fiddling · {game.season.fair().month} "
-        <YearButton on.click={if not game.is_stray(event) { questions.ask_for_year() }}/>
+        <YearButton on.click={questions.ask_for_year()}/>
         " · Twopence"
       </p>
     </header>
@@ -34,10 +42,8 @@ pub view Newsletter() {
     if game.season.next_fair() is none { <AnnualReport/> }
     // The buttons stay in view, except where they would tempt someone to skip the verdict.
     <footer class.pinned={game.season.next_fair() is not none}>
-      <button on.click={if not game.is_stray(event) { questions.restart_fair() }}>
-        "Try this wheel again"
-      </button>
-      <button class="primary" on.click={if not game.is_stray(event) { questions.move_on() }}>
+      <button on.click={questions.restart_fair()}>"Try this wheel again"</button>
+      <button class="primary" on.click={questions.move_on()}>
         if game.season.next_fair() is some(fair) {
           "On to the {fair.title}"
         } else {
@@ -46,6 +52,14 @@ pub view Newsletter() {
       </button>
     </footer>
   </main>
+}
+
+// This hears a click on its way down, and so before any of the newsletter's buttons can.
+fn drop_stray_clicks(newsletter: browser.HTMLElement) {
+  newsletter.on_click(
+    click => if ending.is_stray(click.detail) { click.stop_propagation() },
+    capture: true,
+  )
 }
 
 view Photograph() {
