@@ -1,5 +1,6 @@
 import widgets/dialog
 import widgets/toasts
+import ./animation  // Its task starts with the page.
 import ./board { Board }
 import ./controls { Toolbar }
 import ./crowd { Crowd }

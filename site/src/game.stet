@@ -11,9 +11,6 @@ import ./sound
 import ./spin { Angle, middle_of, speed_after, ticket_under, turned }
 import ./year { Year }
 
-// After a stall, the wheel carries on from about where it was last seen.
-const longest_frame = 100.0
-
 live ordinary_save =
   storage.slot("progress", Progress {}, on.outside_change: follow_other_tab(false))
 
@@ -114,6 +111,16 @@ fn draw() {
   @is_running = not @season.raffle.is_over()
 }
 
+pub fn turn(milliseconds: F64) { @angle = turned(@angle, @speed, milliseconds) }
+
+pub fn advance_award(milliseconds: F64) {
+  if edit @award is some(award) {
+    award.advance(milliseconds)
+    @angle = award.angle()
+    if award.is_done() { @award = none }
+  }
+}
+
 pub fn pause() {
   @is_running = false
   @is_held = false
@@ -198,34 +205,5 @@ task pause_when_away {
     // A frozen tab doesn't hear another's saves, and would put its old game over them.
     read_again()
     options.read_again()
-  }
-}
-
-task animate {
-  run while @is_running or @award is not none
-
-  var last_frame = await Window.next_frame()
-  loop {
-    now = await Window.next_frame()
-    advance(min(now - last_frame, longest_frame))
-    last_frame = now
-  }
-}
-
-fn advance(milliseconds: F64) {
-  claim if old @is_held { @angle == old @angle }
-
-  if @is_held { return }
-  if edit @award is some(award) {
-    counted = award.counted()
-    award.advance(milliseconds)
-    if award.counted() > counted { sound.chime(award.counted()) }
-    @angle = award.angle()
-    if award.is_done() { @award = none }
-    if @award is none and @raffle.is_over() { ending.begin(is_stopped: @raffle.is_stopped) }
-  } else {
-    last_ticket = pointer()
-    @angle = turned(@angle, @speed, milliseconds)
-    if pointer() != last_ticket { sound.clack() }
   }
 }
