@@ -7,6 +7,7 @@ import ./crowd { Crowd }
 import ./focus
 import ./game
 import ./newsletter { Newsletter }
+import ./pressing
 import ./progress { Progress }
 import ./questions
 import ./raffle { Raffle }
@@ -20,22 +21,22 @@ import ./year_dialog { YearDialog }
 with Speaker = WebAudio {}
 
 // No handler or task has a way to draw except by a press, or by playing back a saved game.
-claim never uses Season.draw except [game.work_wheel, Progress.replay]
+claim never uses Season.draw except [pressing.work_wheel, Progress.replay]
 claim never uses Raffle.draw except [Season.draw, Raffle.played_perfectly]
 
 // A finger or a pen may be about to scroll, so wherever it lands, it can only press by lifting.
-claim never uses game.press except [
+claim never uses pressing.press except [
   controls.use,
   stage.press_by_key,
   stage.press_with,
-  game.release,
+  pressing.release,
 ]
 
 claim before stage.press_with(event) { not (event.touch or event.pen) }
 
 // Only a move in a game saves it, so switching between the two writes over neither.
 claim never uses game.save except [
-  game.work_wheel,
+  pressing.work_wheel,
   game.restart_fair,
   game.restart_from,
   game.move_on,

@@ -46,12 +46,7 @@ pub view Board() {
 }
 
 pub view YearButton(...button) {
-  <button
-    class="year"
-    title="Restart from any year"
-    aria-haspopup="dialog"
-    ...
-  >
+  <button class="year" title="Restart from any year" aria-haspopup="dialog" ...>
     "{game.season.year}"
   </button>
 }

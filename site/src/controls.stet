@@ -5,6 +5,7 @@ import widgets/shortcuts { Command }
 import ./focus
 import ./game
 import ./options
+import ./pressing
 import ./questions
 import ./raffle { Rosette }
 
@@ -33,7 +34,7 @@ pub fn hear_key(event: KeyEvent) {
 
 fn use(control: Control) {
   match control {
-    :press => game.press()
+    :press => pressing.press()
     :pause => game.pause()
     :restart => questions.restart_fair()
     :year => questions.ask_for_year()

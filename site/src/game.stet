@@ -1,4 +1,5 @@
-// The game in progress: the season, and the wheel that's turning.
+// The game that's on the screen, and the saves that it comes from. Only this file can change it, so
+// pressing.stet, animation.stet and questions.stet decide when to, and call these.
 import storage
 import ./award { Award }
 import ./ending
@@ -7,14 +8,14 @@ import ./options
 import ./progress { Progress }
 import ./season { Season, is_one_draw_on }
 import ./sectors { lay_out }
-import ./sound
 import ./spin { Angle, middle_of, speed_after, ticket_under, turned }
 import ./year { Year }
 
 live ordinary_save =
-  storage.slot("progress", Progress {}, on.outside_change: follow_other_tab(false))
+  storage.slot("progress", Progress {}, on.outside_change: follow_other_tab(is_watched: false))
 
-live watched_save = storage.slot("watched", Progress {}, on.outside_change: follow_other_tab(true))
+live watched_save =
+  storage.slot("watched", Progress {}, on.outside_change: follow_other_tab(is_watched: true))
 
 pub var season = saved_season(options.is_watched)
 pub var angle: Angle = middle_of(0, @season.raffle.dealt.size)
@@ -25,80 +26,29 @@ pub var award: Award? = none
 // landed.
 pub var is_held = false
 
-// Where the other game's wheel was left, unless another tab has played it since.
-var other_angle: Angle? = none
-
 pub live raffle = @season.raffle
 pub live is_news_out = @raffle.is_over() and @award is none and ending.phase != :objection
 pub live speed = speed_after(@raffle.draws.size, options.is_gentle)
 
 // The run that the Constable is objecting to, for as long as he's speaking.
-pub live marked_run = if ending.phase == :objection { some(longest_lucky_run(@raffle.tickets)) } else { none }
+pub live marked_run =
+  if ending.phase == :objection { some(longest_lucky_run(@raffle.tickets)) } else { none }
 
 pub live layout =
   @award?.layout() else lay_out(@raffle.tickets, List.filled(@raffle.tickets.size, 1.0))
 
 pub fn pointer() -> Int { ticket_under(@angle, @season.raffle.tickets.size) }
 
-// The one control.
-pub fn press() {
-  claim work_wheel.calls.size == 1
-  claim before work_wheel() { @angle == old @angle and @season == old @season }
+pub fn start() { @is_running = true }
 
-  work_wheel()
-  sound.resume()
-}
-
-// Starts a still wheel, and stops a turning one just where it was last drawn.
-// A proof can't see into a live value, so this and `draw` read the vars themselves.
-fn work_wheel() {
-  spec is_ready = old @award is none and not old @season.raffle.is_over()
-  spec is_draw = is_ready and old @is_running
-  spec stop = ticket_under(old @angle, old @season.raffle.tickets.size)
-  claim draw.calls.size == if is_draw { 1 } else { 0 }
-  claim if not is_draw {
-    @season == old @season and @angle == old @angle and @is_running == (is_ready or old @is_running)
-  }
-
-  // The draw is of the ticket under the pointer, and it's saved.
-  claim after draw() returned _ { save called }
-  claim before save() { is_draw and is_one_draw_on(@season, old @season, stop) }
-
-  // A finger that's still on the wheel has nothing left to do.
-  claim if not is_draw { not @is_held }
-  claim before save() { not @is_held }
-
+pub fn pause() {
+  @is_running = false
   @is_held = false
-  if not is_pressable() { return }
-  if not @is_running {
-    @is_running = true
-    return
-  }
-
-  draw()
-  save()
-  sound.chime(1)
 }
 
-fn is_pressable() -> Bool { @award is none and not @season.raffle.is_over() }
+pub fn set_held(is_now_held: Bool) { @is_held = is_now_held }
 
-// A finger may be about to scroll, so it only holds the wheel, and presses it by lifting.
-pub fn hold() { @is_held = is_pressable() }
-
-pub fn release() {
-  claim press.calls.size == if old @is_held { 1 } else { 0 }
-  claim before press() { @angle == old @angle and @season == old @season }
-
-  if @is_held { press() }
-}
-
-pub fn cancel_hold() {
-  claim not @is_held and @is_running == (old @is_running and not old @is_held)
-
-  if @is_held { pause() }
-}
-
-fn draw() {
+pub fn draw() {
   spec stop = ticket_under(old @angle, old @season.raffle.tickets.size)
   claim is_one_draw_on(@season, old @season, stop)
 
@@ -121,11 +71,6 @@ pub fn advance_award(milliseconds: F64) {
   }
 }
 
-pub fn pause() {
-  @is_running = false
-  @is_held = false
-}
-
 pub fn restart_fair() {
   @season.restart_fair()
   save()
@@ -144,8 +89,15 @@ pub fn move_on() {
   reset_wheel()
 }
 
+fn reset_wheel() {
+  pause()
+  ending.drop_objection()
+  @award = none
+  @angle = middle_of(0, @raffle.dealt.size)
+}
+
 // The season says which game it is, so it can't be saved as the other while the switch is moving.
-fn save() {
+pub fn save() {
   progress = Progress.of(@season)
   if @season.is_watched { @watched_save.set(progress) } else { @ordinary_save.set(progress) }
 }
@@ -163,6 +115,9 @@ pub fn read_again() {
 fn follow_other_tab(is_watched: Bool) {
   if is_watched == @season.is_watched { load(is_watched) } else { @other_angle = none }
 }
+
+// Where the other game's wheel was left, unless another tab has played it since.
+var other_angle: Angle? = none
 
 pub fn switch_games() {
   options.toggle_watched()
@@ -188,13 +143,6 @@ fn follow_switch() {
 fn load(is_watched: Bool) {
   @season = saved_season(is_watched)
   reset_wheel()
-}
-
-fn reset_wheel() {
-  pause()
-  ending.drop_objection()
-  @award = none
-  @angle = middle_of(0, @raffle.dealt.size)
 }
 
 task pause_when_away {

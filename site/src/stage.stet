@@ -3,6 +3,7 @@ import browser
 import ./constable { Constable, Objection }
 import ./focus
 import ./game
+import ./pressing
 import ./wheel_view { Wheel }
 
 // A finger that strays further than this many pixels is swiping, even if there's nothing to scroll.
@@ -16,12 +17,12 @@ var landing: Landing? = none
 // Timing matters, so the mouse presses as its button goes down, and not when it comes up.
 fn press_with(event: PointerEvent) {
   focus.give_to_button(event)
-  game.press()
+  pressing.press()
 }
 
 // A click with no count comes from a keyboard or a screen reader, and had no pointerdown.
 fn press_by_key(click: PointerEvent) {
-  if click.click_count == 0 { game.press() }
+  if click.click_count == 0 { pressing.press() }
 }
 
 // A pen scrolls the page just as a finger does, so it counts as one.
@@ -42,20 +43,20 @@ fn land(event: PointerEvent) {
     press_with(event)
   } else if not is_extra_finger(event) {
     @landing = Landing { id: event.id, x: event.client_x, y: event.client_y }
-    game.hold()
+    pressing.hold()
   }
 }
 
 fn follow_finger(event: PointerEvent) {
   start = @landing else return
   distance = (event.client_x - start.x).hypot(event.client_y - start.y)
-  if event.id == start.id and distance > widest_tap { game.cancel_hold() }
+  if event.id == start.id and distance > widest_tap { pressing.cancel_hold() }
 }
 
 fn lift(event: PointerEvent) {
   if event.id != @landing?.id { return }
   if game.is_held { focus.give_to_button(event) }
-  game.release()
+  pressing.release()
 }
 
 // A menu that opened under a long press would cancel it.
@@ -65,7 +66,7 @@ fn hold_back_menu(event: PointerEvent) {
 
 // The whole page listens, since a second finger may land anywhere.
 pub fn hear_pointer(event: PointerEvent) {
-  if is_extra_finger(event) { game.cancel_hold() }
+  if is_extra_finger(event) { pressing.cancel_hold() }
 }
 
 // The wheel and the button each need their own pointerdown and pointermove, since the element that
@@ -76,7 +77,7 @@ pub view Stage() {
     <div
       class="pressable"
       on.pointerup={lift(event)}
-      on.pointercancel={game.cancel_hold()}
+      on.pointercancel={pressing.cancel_hold()}
       on.contextmenu={hold_back_menu(event)}
     >
       <div class="wheel-box" on.pointerdown={land(event)} on.pointermove={follow_finger(event)}>
