@@ -1,4 +1,4 @@
-// A shower of prizes, which bursts from the hub when the Luckhursts win a remarkable streak.
+// A shower of prizes, which bursts from the hub when the Luckhursts make the news.
 import ./family { Family }
 
 const prizes: List<Text> = ["🍖", "🍰", "🍯", "🍾", "🧸", "🦆", "🥧", "🚲"]

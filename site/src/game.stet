@@ -31,8 +31,11 @@ pub live is_news_out = @raffle.is_over() and @award is none and ending.phase != 
 pub live speed = speed_after(@raffle.draws.size, options.is_gentle)
 
 // The run that the Constable is objecting to, for as long as he's speaking.
-pub live marked_run =
-  if ending.phase == :objection { some(longest_lucky_run(@raffle.tickets)) } else { none }
+pub live marked_run = if ending.phase == :objection {
+  some(longest_lucky_run(@raffle.tickets))
+} else {
+  none
+}
 
 pub live layout =
   @award?.layout() else lay_out(@raffle.tickets, List.filled(@raffle.tickets.size, 1.0))

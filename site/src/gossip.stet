@@ -1,8 +1,8 @@
 // What the crowd says about the latest draw.
 import ./fair { Fair }
 import ./family { Family }
+import ./news { makes_news }
 import ./raffle { Draw }
-import ./report { has_just_made_news }
 import ./season { Mood, Season }
 
 pub data Remark { speaker: Family, words: Text }
@@ -14,7 +14,10 @@ pub fn remark_on(season: Season) -> Remark {
     if last.family == :luckhurst and result.speaker == :pike { 3 * last.length >= 2 * held }
   }
 
-  if season.is_watched { return watched_remark_on(season) }
+  if season.is_watched { watched_remark_on(season) } else { ordinary_remark_on(season) }
+}
+
+fn ordinary_remark_on(season: Season) -> Remark {
   (draws, mood) = (season.raffle.draws, season.mood())
   draw = draws.last() else return Remark { speaker: :luckhurst, words: briefing(mood) }
   if draw.family != :luckhurst { return thanks(draw, season) }
@@ -30,7 +33,7 @@ pub fn remark_on(season: Season) -> Remark {
     }
   }
 
-  if not has_just_made_news(season.raffle) {
+  if not makes_news(draw, season.raffle) {
     return Remark {
       speaker: :luckhurst,
       words: "{draw.length} for us, dear. Hardly worth bringing the wheelbarrow.",

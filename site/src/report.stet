@@ -1,12 +1,14 @@
 // What the parish newsletter prints about a raffle that's over.
 import ./fair { Fair }
 import ./limit { longest_lucky_run }
+import ./news { any_draw_makes_news }
 import ./raffle { Raffle }
 import ./season { Mood, Season }
 
 pub data Story { headline: Text, comment: Text, letter: Text, signed: Text }
 
-// The tone hardens with each remarkable streak in the year, or each fair that ends the same way.
+// The tone hardens with each streak of the year that makes the news, or each fair that ends the
+// same way.
 pub fn story_of(season: Season) -> Story {
   if season.raffle.is_stopped {
     return stopped_stories[season.earlier.count(it => it.is_stopped)]
@@ -16,23 +18,8 @@ pub fn story_of(season: Season) -> Story {
     return getaway_stories[season.earlier.count(it => not it.is_stopped)]
   }
 
-  if not is_remarkable(season.raffle) { return quiet_story(season.fair()) }
-  streak_stories[season.earlier.count(is_remarkable)]
-}
-
-// A streak makes the news if it took at least two thirds of the Luckhursts' tickets.
-pub fn is_remarkable(raffle: Raffle) -> Bool {
-  spec held = raffle.dealt.count(it => it == :luckhurst)
-  claim if held > 0 {
-    result == any draw in raffle.draws { draw.family == :luckhurst and 3 * draw.length >= 2 * held }
-  }
-
-  raffle.streak() * 3 >= raffle.dealt.count(it => it == :luckhurst) * 2
-}
-
-pub fn has_just_made_news(raffle: Raffle) -> Bool {
-  draw = raffle.draws.last() else return false
-  is_remarkable(raffle) and draw.family == :luckhurst and draw.length == raffle.streak()
+  if not any_draw_makes_news(season.raffle) { return quiet_story(season.fair()) }
+  streak_stories[season.earlier.count(any_draw_makes_news)]
 }
 
 const streak_stories: List<Story> = [

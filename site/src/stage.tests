@@ -135,7 +135,7 @@ test "during the count, a pause keeps the draw and a restart forgets it" {
   expect wheel_on(tab) == left and tab.is_visible("Spin the wheel")
 }
 
-test "a remarkable streak throws up a prize for each ticket, and the next winner gets none" {
+test "a streak that makes the news throws up a prize for each ticket, and the next winner gets none" {
   tab = open_game()
   play(tab, [0, 2])
   for (ticket, prizes) in [(6, 7), (0, 0)] {

@@ -3,9 +3,9 @@ import ./confetti { Confetti }
 import ./crest { Crest }
 import ./family { Family }
 import ./game
+import ./news { makes_news }
 import ./options
 import ./par { best_stop }
-import ./report { has_just_made_news }
 import ./sectors { Sector, arc_path, band_path, point }
 import ./spin { degrees }
 import ./wheel { points_for, run_at }
@@ -36,7 +36,9 @@ pub view Wheel() {
         <Tip tickets={game.raffle.tickets} limit={game.raffle.limit}/>
       }
     </g>
-    if game.award is some(award) and has_just_made_news(game.raffle) {
+    if game.award is some(award)
+        and game.raffle.draws.last() is some(draw)
+        and makes_news(draw, game.raffle) {
       <Confetti streak={game.raffle.streak()} progress={award.progress()}/>
     }
     <Hub/>
