@@ -4,7 +4,8 @@ import json { Json }
 import ./fair { Fair }
 import ./limit { is_over_limit, limit_for }
 import ./raffle { left_by_stops, stops_decide_the_raffle, stops_of }
-import ./season { Season, first_year }
+import ./season { Season }
+import ./year { first_year }
 
 // `stops` has a list for each fair that has been reached.
 pub data Progress { year: Int = first_year, stops: List<List<Int>> = [] }

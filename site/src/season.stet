@@ -2,9 +2,7 @@
 import ./fair { Fair }
 import ./raffle { Raffle, stops_of }
 import ./wheel { left_by_draw, points_for }
-import ./year { Year }
-
-pub const first_year = 1953
+import ./year { Year, first_year }
 
 pub type Season {
   pub readonly year: Int,

@@ -1,7 +1,7 @@
-// The years that a game can be restarted from.
+// The year in which everybody begins, and those that a game can be restarted from.
 import unicode
-import ./season { first_year }
 
+pub const first_year = 1953
 pub const last_year = 9999
 
 pub type Year = Int where first_year <= it <= last_year

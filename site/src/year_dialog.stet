@@ -3,8 +3,7 @@ import browser
 import widgets/dialog
 import ./game
 import ./questions
-import ./season { first_year }
-import ./year { last_year, parse_year }
+import ./year { first_year, last_year, parse_year }
 
 pub view YearDialog() {
   var typed = "{game.season.year}"
