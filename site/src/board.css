@@ -19,40 +19,7 @@ dl > div { flex: 1 1 min-content; max-width: max-content } /* The labels wrap be
 dd { margin: 0; font: bold 2.1rem / 1.1 var(--font-heading); font-variant-numeric: lining-nums }
 .score dd, strong { color: var(--gold) }
 .record { min-height: 4.2rem; font-size: 1rem; line-height: 1.4 }
-
-.year {
-  height: auto;
-  min-height: 1.75rem;
-  padding: 0 0.45rem;
-  border: 2px solid var(--ink);
-  border-radius: 0.5rem;
-  background: var(--paper);
-  color: var(--ink);
-  font: bold 0.9rem var(--font-sans);
-  vertical-align: baseline;
-}
-
-.year:hover { background: white }
-.board .year:focus-visible { outline-color: var(--gold) }
-
-.draws { display: flex; flex-wrap: wrap; gap: 0.35rem; margin: 0; padding: 0; list-style: none }
-.draws li { display: flex; flex-wrap: wrap; align-items: center; margin: 0; font: bold 0.9rem var(--font-sans) }
-.draws small { padding: 0.15rem 0.35rem; border-radius: 0 4px 4px 0; background: var(--red); color: white }
-
-.stub {
-  display: flex;
-  align-items: center;
-  gap: 0.25rem;
-  padding: 0.35rem 0.65rem;
-  border-radius: 3px;
-  background: var(--family);
-  color: var(--ink);
-  mask: radial-gradient(circle at 4px 50%, transparent 4px, black 4.5px) -4px;
-}
-
-.suspicion { display: flex; flex-wrap: wrap; justify-content: space-between; gap: 0.25rem; font-size: 0.9rem }
-.track { width: 100%; height: 0.8rem; padding: 1px; border: 2px solid; border-radius: 1rem }
-.track div { height: 100%; border-radius: 1rem; background: #ee6558; transition: width 1s }
+.board :global(.year:focus-visible) { outline-color: var(--gold) }
 
 @media (width < 40rem) {
   .board { padding-inline: 0.7rem }

@@ -1,10 +1,10 @@
 // The chalkboard beside the wheel.
-import ./crest { Crest }
+import ./draws { Draws }
 import ./fair { Fair }
 import ./game
-import ./questions
-import ./raffle { Draw }
+import ./suspicion { Suspicion }
 import ./wheel
+import ./year_button { YearButton }
 
 pub view Board() {
   fair = game.season.fair()
@@ -13,7 +13,7 @@ pub view Board() {
     <header>
       <h2>{fair.title}</h2>
       <p>
-        <YearButton on.click={questions.ask_for_year()}/>
+        <YearButton/>
         " · fair {Int(fair) + 1} of {Fair.all.size}"
       </p>
     </header>
@@ -43,36 +43,4 @@ pub view Board() {
     </div>
     <Suspicion/>
   </section>
-}
-
-pub view YearButton(...button) {
-  <button class="year" title="Restart from any year" aria-haspopup="dialog" ...>
-    "{game.season.year}"
-  </button>
-}
-
-// Each draw is shown as a ticket stub, with what it cost if it was a slip.
-pub view Draws(draws: [Draw], ...ol) {
-  <ol class="draws" ...>
-    for index, draw in draws key index {
-      <li class="family-{draw.family.name}">
-        <span class="stub">
-          <Crest family={draw.family}/>
-          <span class="sr-only">"{draw.family.plural} "</span>
-          "+{draw.points()}"
-        </span>
-        if draw.cost > 0 { <small>" cost {draw.cost}"</small> }
-      </li>
-    }
-  </ol>
-}
-
-pub view Suspicion() {
-  percent = game.season.suspicion()
-
-  <div class="suspicion">
-    <span>"Suspicion {percent}%"</span>
-    <em>{game.season.mood().title}</em>
-    <div class="track"><div style.width="{percent}%"></div></div>
-  </div>
 }

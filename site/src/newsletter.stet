@@ -1,14 +1,16 @@
 // The parish newsletter, which takes the wheel's place once a raffle is over.
 import browser
 import ./annual { AnnualReport }
-import ./board { Draws, Suspicion, YearButton }
+import ./draws { Draws }
 import ./ending
 import ./family { Family }
 import ./game
 import ./questions
 import ./raffle { Raffle, Rosette }
 import ./report { account_of, audit_of, story_of }
+import ./suspicion { Suspicion }
 import ./villager { Villager }
+import ./year_button { YearButton }
 
 pub view Newsletter() {
   live story = story_of(game.season)
@@ -25,7 +27,7 @@ pub view Newsletter() {
       <p class="masthead">"The Parish Pump"</p>
       <p class="dateline">
         "Much Fiddling · {game.season.fair().month} "
-        <YearButton on.click={questions.ask_for_year()}/>
+        <YearButton/>
         " · Twopence"
       </p>
     </header>
