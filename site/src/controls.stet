@@ -57,8 +57,8 @@ pub view Toolbar() {
     <Tool
       icon={icons.snail}
       label="Slow"
-      aria-pressed={options.is_gentle}
-      on.click={options.toggle_gentle()}
+      aria-pressed={options.is_slow}
+      on.click={options.toggle_slow()}
     />
     <Tool
       icon={icons.star}

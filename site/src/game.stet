@@ -28,7 +28,7 @@ pub var is_held = false
 
 pub live raffle = @season.raffle
 pub live is_news_out = @raffle.is_over() and @award is none and ending.phase != :objection
-pub live speed = speed_after(@raffle.draws.size, options.is_gentle)
+pub live speed = speed_after(@raffle.draws.size, options.is_slow)
 
 // The run that the Constable is objecting to, for as long as he's speaking.
 pub live marked_run = if ending.phase == :objection {

@@ -24,14 +24,14 @@ pub fn middle_of(ticket: Int, tickets: Int) -> Angle {
 }
 
 // Returns degrees a second, which is also thousandths of a degree each millisecond.
-pub fn speed_after(draws: Size, is_gentle: Bool) -> Int {
-  gentle_speed = 27 + 6 * draws
-  if is_gentle { gentle_speed } else { 2 * gentle_speed }
+pub fn speed_after(draws: Size, is_slow: Bool) -> Int {
+  slow_speed = 27 + 6 * draws
+  if is_slow { slow_speed } else { 2 * slow_speed }
 }
 
-pub proof fn each_draw_quickens_the_wheel(earlier: Size, later: Size, is_gentle: Bool) {
+pub proof fn each_draw_quickens_the_wheel(earlier: Size, later: Size, is_slow: Bool) {
   require earlier < later
-  claim 0 < speed_after(earlier, is_gentle) < speed_after(later, is_gentle)
+  claim 0 < speed_after(earlier, is_slow) < speed_after(later, is_slow)
 }
 
 pub proof fn slow_halves_the_speed(draws: Size) {
