@@ -32,7 +32,7 @@ pub view Constable(limit: Int) {
   </div>
 }
 
-// His words cover the big button, which is always in view and has nothing left to do.
+// His words cover the big button, which has nothing left to do, and they scroll with it.
 pub view Objection(length: Int) {
   <p class="objection" role="alert">"{length} in a row? I'll have to stop you there."</p>
 }

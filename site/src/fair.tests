@@ -2,6 +2,7 @@ import codec
 import sha256
 import ./notation { spelled }
 import ./raffle { Raffle }
+import ./wheel { run_at }
 
 fn count_runs(tickets: [Family]) -> Int {
   List.filled_by(tickets.size, i => tickets[i] != tickets[(i + 1) % tickets.size]).count(it => it)
@@ -12,6 +13,16 @@ test "the wheels grow through the year, and are half Luckhurst" (year: Int) {
   expect wheels.map(tickets => tickets.size) == [14, 18, 24, 30, 36]
   expect wheels.map(tickets => tickets.count(it => it == :luckhurst)) == [7, 9, 12, 15, 18]
   expect wheels.map(tickets => count_runs(tickets)) == [6, 9, 11, 13, 15]
+}
+
+// The newsletter's account relies on this.
+test "no Luckhurst ticket is dealt alone" (year: Int) {
+  for fair in Fair.all {
+    tickets = fair.deal(year)
+    for at, family in tickets {
+      if family == :luckhurst { expect run_at(tickets, at).length >= 2 }
+    }
+  }
 }
 
 test "the year decides the wheel" {

@@ -157,12 +157,8 @@ pub fn account_of(season: Season) -> Text {
       + "found {found} Luckhurst tickets in a row. The limit was {limit}."
   }
 
-  won = if streak == 1 {
-    prizes[0]
-  } else {
-    "{prizes[..streak - 1].join(", ")} and {prizes[streak - 1]}"
-  }
-
+  // No Luckhurst run is dealt shorter than 2, so there's always a prize to come before the "and".
+  won = "{prizes[..streak - 1].join(", ")} and {prizes[streak - 1]}"
   opening =
     "The {season.fair().title} gave away {raffle.dealt.size} prizes in {raffle.draws.size} draws."
   "{opening} The Luckhursts took {streak} at one go, namely {won}."

@@ -27,9 +27,11 @@ pub fn Season.new(year: Int, is_watched: Bool = false) -> Season {
   Season { year, is_watched, raffle: Raffle(Fair.easter.deal(year), is_watched: is_watched) }
 }
 
-// A claim about the page's season has to be shown that there can be one, so the build deals it.
-const first_raffle = Raffle(Fair.easter.deal(first_year))
-pub spec fn first_season() -> Season { Season { year: first_year, raffle: first_raffle } }
+// Nothing calls this, but the claims in game.stet and pressing.stet aren't proved without it. They
+// read a var that holds a Season, and the prover first wants an example of one that keeps all the
+// claims above. Its raffle is a constant, so that the build deals it and the prover needn't.
+pub spec fn example_season() -> Season { Season { year: first_year, raffle: example_raffle } }
+const example_raffle = Raffle(Fair.easter.deal(first_year))
 
 pub fn Season.fair(self) -> Fair { Fair.all[@earlier.size] }
 
