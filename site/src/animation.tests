@@ -1,7 +1,7 @@
 // How fast the wheel really turns, measured from the drawing.
 import test_tabs { BrowserTab, css, wait }
 import ./fair { Fair }
-import ./player { degrees_a_second, open_at, open_game, play, rotation, stop_on }
+import ./page_helpers { degrees_a_second, open_at, open_game, play, rotation, stop_on }
 
 with test_tabs
 

@@ -1,8 +1,8 @@
 import json
 import test_tabs { BrowserTab, css, wait }
-import ./player { open_game, open_saved, open_season, open_watched, saved_game, wheel_on }
-import ./playing { play_badly, season_after }
+import ./page_helpers { open_game, open_saved, open_season, open_watched, saved_game, wheel_on }
 import ./progress { Progress }
+import ./season_helpers { play_badly, season_after }
 
 with test_tabs
 

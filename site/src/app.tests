@@ -1,5 +1,5 @@
 import test_tabs { css, open_tab, wait }
-import ./player { christmas_after, open_game }
+import ./page_helpers { christmas_after, open_game }
 
 with test_tabs
 

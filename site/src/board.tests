@@ -1,5 +1,5 @@
 import test_tabs { BoundingBox, css, role }
-import ./player { christmas_after, open_game, open_watched, play, saved_game }
+import ./page_helpers { christmas_after, open_game, open_watched, play, saved_game }
 
 with test_tabs
 

@@ -1,6 +1,6 @@
 import test_tabs { BoundingBox, BrowserTab, css, wait }
-import ./player { open_game, open_season, open_watched, play, rotation, saved_game, wheel_on }
-import ./playing { season_after }
+import ./page_helpers { open_game, open_season, open_watched, play, rotation, saved_game, wheel_on }
+import ./season_helpers { season_after }
 
 with test_tabs
 

@@ -1,5 +1,5 @@
 import test_tabs { BrowserTab, css, role, wait }
-import ./player {
+import ./page_helpers {
   degrees_a_second, open_game, open_saved, open_watched, play, rotation, saved_game, wheel_on,
 }
 

@@ -1,6 +1,6 @@
 import test_tabs { BrowserTab, css }
-import ./player { open_game, open_saved, open_season, play }
-import ./playing { season_after }
+import ./page_helpers { open_game, open_saved, open_season, play }
+import ./season_helpers { season_after }
 
 with test_tabs
 

@@ -1,7 +1,7 @@
 // What Space and Enter do after a press that came to nothing.
 import test_tabs { BrowserTab, css, wait }
-import ./player {
-  degrees_a_second, good_year, open_saved, saved_game, wait_for_award, wait_for_ticket, wheel_on,
+import ./page_helpers {
+  degrees_a_second, good_year, open_saved, saved_game, wait_for_ticket, wheel_on,
 }
 
 with test_tabs

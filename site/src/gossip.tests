@@ -1,5 +1,5 @@
 import ./par { best_stop }
-import ./playing { play_badly, season_after }
+import ./season_helpers { play_badly, season_after }
 import ./wheel { run_at }
 
 // This is enough to finish Easter, and usually May.

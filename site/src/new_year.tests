@@ -1,12 +1,12 @@
 // Going on from a year's last newsletter.
 import test_tabs { BrowserTab, css, open_blank_tab, wait }
 import ./fair { Fair }
-import ./player {
+import ./page_helpers {
   bad_year, degrees_a_second, good_year, open_game, open_saved, open_season, open_watched,
   saved_game, wheel_on,
 }
-import ./playing { play_to_par }
 import ./season { Season }
+import ./season_helpers { play_to_par }
 
 with test_tabs
 

@@ -1,10 +1,10 @@
 import json
 import test_tabs { css, open_blank_tab, wait }
-import ./player {
+import ./page_helpers {
   christmas_after, draw_last_run, open_game, open_saved, open_season, open_watched, play, wheel_on,
 }
-import ./playing { season_after }
 import ./progress { Progress }
+import ./season_helpers { season_after }
 
 with test_tabs
 

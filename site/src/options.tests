@@ -1,5 +1,5 @@
 import test_tabs { css, open_tab }
-import ./player { open_game, open_watched, play, rotation, wheel_on }
+import ./page_helpers { open_game, open_watched, play, rotation, wheel_on }
 
 with test_tabs
 

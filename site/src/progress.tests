@@ -1,7 +1,7 @@
 import test_tabs { css }
 import ./fair { Fair }
-import ./player { open_game, play, rotation, wheel_on }
-import ./playing { play_badly }
+import ./page_helpers { open_game, play, rotation, wheel_on }
+import ./season_helpers { play_badly }
 
 // This is enough to reach the third fair. The later ones are too slow to search hundreds of times.
 type Picks = List<u8> where it.size <= 16

@@ -1,4 +1,4 @@
-import ./playing { play_badly, play_to_par, season_after }
+import ./season_helpers { play_badly, play_to_par, season_after }
 
 fn headlines(plays_well: [Bool]) -> List<Text> {
   var season = Season(1953), printed = List<Text>()

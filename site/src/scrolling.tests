@@ -1,6 +1,6 @@
 // What covers what, as the page scrolls.
 import test_tabs { BoundingBox, BrowserTab, css }
-import ./player { open_saved, open_watched, play, saved_game }
+import ./page_helpers { open_saved, open_watched, play, saved_game }
 
 with test_tabs
 

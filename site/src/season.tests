@@ -1,4 +1,4 @@
-import ./playing { get_caught, play_badly, play_to_par, season_after }
+import ./season_helpers { get_caught, play_badly, play_to_par, season_after }
 
 test "a perfect year takes the parish through every mood, and the next year starts afresh" {
   var season = Season(1953), readings = List<(Int, Mood)>()

@@ -1,5 +1,5 @@
 import test_tabs { BrowserTab, css, open_tab, wait }
-import ./player { wait_for_award }
+import ./page_helpers { wait_for_award }
 
 // Like a browser's audio, this keeps its notes waiting while it's suspended.
 shared type FakeSpeaker {

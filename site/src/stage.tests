@@ -1,6 +1,6 @@
 import test_tabs { BrowserTab, css, wait }
 import ./family { Family }
-import ./player {
+import ./page_helpers {
   degrees_a_second, open_game, open_saved, play, rotation, wait_for_award, wait_for_ticket,
   wheel_on,
 }

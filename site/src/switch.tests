@@ -1,6 +1,6 @@
 // Swapping between the ordinary game and the watched one.
 import test_tabs { BrowserTab, css, wait }
-import ./player {
+import ./page_helpers {
   degrees_a_second, open_game, open_saved, open_watched, play, rotation, saved_game,
   wait_for_ticket, wheel_on,
 }

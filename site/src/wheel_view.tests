@@ -3,10 +3,10 @@
 import math { tau }
 import test_tabs { BrowserTab, css, wait }
 import ./fair { Fair }
-import ./player {
+import ./page_helpers {
   open_at, open_season, open_watched, rotation, stop_on, turn_almost_to, wait_for_award, wheel_on,
 }
-import ./playing { season_after }
+import ./season_helpers { season_after }
 
 with test_tabs
 

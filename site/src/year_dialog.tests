@@ -1,9 +1,9 @@
 import test_tabs { BoundingBox, BrowserTab, css, open_blank_tab, role, wait }
-import ./player {
-  bad_year, christmas_after, degrees_a_second, good_year, open_game, open_season, open_saved,
+import ./page_helpers {
+  bad_year, christmas_after, degrees_a_second, good_year, open_game, open_saved, open_season,
   open_watched, play, rotation, saved_game, wheel_on,
 }
-import ./playing { season_after }
+import ./season_helpers { season_after }
 
 with test_tabs
 

@@ -1,4 +1,4 @@
-// Ways to play a fair through, for tests of the rules.
+// Helpers that play a Season by the rules alone, with no page.
 import ./par { best_stop }
 import ./season { Season }
 

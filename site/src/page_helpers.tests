@@ -1,10 +1,11 @@
-// Plays the page as a person would, by looking at the drawing and pressing at the right moment.
+// Helpers for page tests. They open a saved game, and play it as a person would, by looking at the
+// drawing and pressing at the right moment.
 import json
 import test_tabs { BrowserTab, becomes_true, css, open_tab, wait }
 import ./fair { Fair }
-import ./playing { play_badly }
 import ./progress { Progress }
 import ./season { Season }
+import ./season_helpers { play_badly }
 
 // Sound needs a real browser, and every frame takes time to run, so tests have no sound and few
 // frames.
