@@ -1,7 +1,7 @@
 // How fast the wheel really turns, measured from the drawing.
 import test_tabs { BrowserTab, css, wait }
 import ./fair { Fair }
-import ./page_helpers { degrees_a_second, open_at, open_game, play, rotation, stop_on }
+import ./page_helpers { degrees_a_second, most_draws, open_at, open_game, play, rotation, stop_on }
 
 with test_tabs
 
@@ -16,9 +16,7 @@ test "the largest wheel quickens with every draw, as the board says, and Slow ha
   tab = open_at(:christmas)
   if is_slow { tab.click("Slow") }
   tab.press("space")
-
-  // No two runs join up in this order, so these are the most draws that any fair can have.
-  for draws, ticket in [0, 3, 0, 4, 3, 0, 0, 0, 0, 0, 0, 0, 0, 0, 0] {
+  for draws, ticket in most_draws {
     expect_speed(tab, first + gain * draws)
     stop_on(tab, ticket)
   }

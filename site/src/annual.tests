@@ -1,7 +1,7 @@
-import json
 import test_tabs { BrowserTab, css, wait }
-import ./page_helpers { open_game, open_saved, open_season, open_watched, saved_game, wheel_on }
-import ./progress { Progress }
+import ./page_helpers {
+  bad_year, good_watched_year, open_saved, open_season, open_watched, saved_game, wheel_on,
+}
 import ./season_helpers { play_badly, season_after }
 
 with test_tabs
@@ -66,16 +66,14 @@ test "a save that's been edited to the last possible year can still be finished"
     play_badly(edit season)
   }
 
-  tab = open_game()
-  tab.store(:local, "progress", json.encode(Progress.of(season)))
+  tab = open_season(season)
   tab.click("Begin 1953")
   expect tab.is_visible("1953 · fair 1 of 5")
 }
 
 test "a quiet year ends with the donkey, and the diocese's approval" {
-  to_harvest = "[1,4,6,0,0,0],[1,4,7,0,0,0,0,0],[0,2,6,0,0,0,0,0,0],[2,4,14,15,0,0,0,0,0,0,0]"
-  expect open_saved("[{to_harvest}]").texts(css("h2")) == ["Marrow Thought Quite Large"]
-  tab = open_saved("[{to_harvest},[7,8,14,15,0,0,0,0,0,0,0,0]]")
+  expect open_season(season_after("bbbb")).texts(css("h2")) == ["Marrow Thought Quite Large"]
+  tab = open_saved(bad_year)
   expect tab.texts(css("h2")) == ["Donkey Eats Nativity"] and tab.is_visible("Suspicion 14%")
   expect tab.is_visible("The year's total was 402, against a par of 986.")
   expect tab.has_text(css(".verdict"), "The diocese has named ours its Most Honest Raffle.")
@@ -120,8 +118,8 @@ test "the verdict follows the parish's mood" {
   expect tab.texts(css(".verdict :is(h3, p)"))[..2] == ["The verdict on 1953", words]
 }
 
-const watched_year =
-  "[[0],[4,4,1,1,0,0,0],[0,0,4,3,0,0,0],[0,0,0,0,8,6,3,0,0],[1,1,4,1,3,0,0,4,0,0,0]]"
+// He stopped Easter, and no other fair.
+const watched_year = good_watched_year.replace("[[3,1,3,0,0],", "[[0],")
 
 test "a watched year's report and results mark the fair that he stopped" {
   tab = open_watched(watched_year)

@@ -1,14 +1,13 @@
 import test_tabs { css, open_tab, wait }
-import ./page_helpers { christmas_after, open_game }
+import ./page_helpers { christmas_after, fullest_board, open_game, open_saved, saved_game }
 
 with test_tabs
 
 test "the wheel and its button are in view on any screen, even after a long newsletter" {
   set_time_limit(120s)
   (width, height) = each((360, 740), (844, 390), (820, 1180), (1366, 650))
-  tab = open_game()
+  tab = open_saved("[[3,3,0,0,0]]")
   tab.resize(width, height)
-  tab.store(:local, "progress", `{"year":1953,"stops":[[3,3,0,0,0]]}`)
   wait(1s)
   tab.scroll_by(css("html"), 0.0, 2000.0)
   tab.click("On to the May Fair")
@@ -20,16 +19,12 @@ test "the wheel and its button are in view on any screen, even after a long news
   expect not tab.overflows_horizontally(css("html"))
 }
 
-// These are the most draws that the board can list, and five of them have a cost beside them.
-const fullest_board = "0,3,0,4,3,0,0,0,0,0,0,0,0,0"
-
 // These are a small phone and a tablet, both held sideways.
 test "the button is still in view late in the longest fair" {
   set_time_limit(120s)
   (width, height) = each((667, 375), (1024, 640))
-  tab = open_game()
+  tab = open_saved(fullest_board)
   tab.resize(width, height)
-  tab.store(:local, "progress", christmas_after(fullest_board))
   box = tab.bounding_box(css("#lever"))
   expect box.y + box.height <= F64(height)
 }
@@ -41,8 +36,8 @@ test "on any screen, the wheel and its button are in view, and stay put as the b
   heights = [320, 375, 479, 481, 607, 610, 700, 1180]
   tab = open_game()
   var places = List<test_tabs.BoundingBox>()
-  for stops in ["", fullest_board] {
-    tab.store(:local, "progress", christmas_after(stops))
+  for stops in [christmas_after([]), fullest_board] {
+    tab.store(:local, "progress", saved_game(stops))
     for height in heights {
       tab.resize(width, height)
       (wheel, lever) = (tab.bounding_box(css(".wheel")), tab.bounding_box(css("#lever")))

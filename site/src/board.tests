@@ -1,5 +1,5 @@
 import test_tabs { BoundingBox, css, role }
-import ./page_helpers { christmas_after, open_game, open_watched, play, saved_game }
+import ./page_helpers { christmas_after, fullest_board, open_game, open_saved, open_watched, play }
 
 with test_tabs
 
@@ -51,9 +51,8 @@ test "the year's button is inside the frame, and large enough to press" {
 
 test "the last figure is inside the frame on a small phone held sideways" {
   set_time_limit(120s)
-  tab = open_game()
+  tab = open_saved(christmas_after([0, 3, 0]))
   tab.resize(480, 320)
-  tab.store(:local, "progress", christmas_after("0,3,0"))
   expect is_framed(
     tab.bounding_box(css(".board dl > :last-child")),
     tab.bounding_box(css(".board")),
@@ -65,15 +64,14 @@ test "the last figure is inside the frame on a small phone held sideways" {
 // narrowest that puts the board beside the wheel.
 test "on any screen, all that's on the board is inside its frame, and no figures overlap" {
   set_time_limit(120s)
-  saved = each(
-    saved_game("[[0,2,4,6],[0,3,3,6,5,8],[]]"),
-    christmas_after(""),
-    christmas_after("0,3,0,4,3,0,0,0,0,0,0,0,0,0"),
-    christmas_after("0,0,0,3,8,9,8,0"),
-    christmas_after("0,0,0,3,8,9,8,12,0"),
+  stops = each(
+    "[[0,2,4,6],[0,3,3,6,5,8],[]]",
+    christmas_after([]),
+    fullest_board,
+    christmas_after([0, 0, 0, 3, 8, 9, 8, 0]),
+    christmas_after([0, 0, 0, 3, 8, 9, 8, 12, 0]),
   )
-  tab = open_game()
-  tab.store(:local, "progress", saved)
+  tab = open_saved(stops)
   for width in [320, 321, 360, 384, 420, 480, 568, 639, 640, 667, 831, 832, 1024, 1920] {
     for height in [320, 480, 1180] {
       tab.resize(width, height)

@@ -1,6 +1,8 @@
 import test_tabs { BoundingBox, BrowserTab, css, wait }
-import ./page_helpers { open_game, open_season, open_watched, play, rotation, saved_game, wheel_on }
-import ./season_helpers { season_after }
+import ./page_helpers {
+  open_game, open_save_text, open_season, open_watched, play, rotation, saved_game, wheel_on,
+}
+import ./season_helpers { next_fair_after }
 
 with test_tabs
 
@@ -16,15 +18,15 @@ test "he only comes with his sign when he's watching" {
 test "the sign gives each fair's limit, and the board its par" {
   set_time_limit(120s)
   (plays, limit, par) = each(("x", 5, 64), ("xx", 7, 108), ("xxx", 9, 162), ("xxxx", 11, 216))
-  var season = season_after(plays, is_watched: true)
-  season.move_on()
-  tab = open_season(season)
+  tab = open_season(next_fair_after(plays, is_watched: true))
   expect sign_on(tab) == ["Limit {limit}"] and tab.texts(css(".board dd"))[1] == "{par}"
 }
 
 test "the sign allows for a long run that was dealt" {
-  tab = open_watched("[]")
-  tab.store(:local, "watched", `{"year":2060,"stops":[[0,0,0,0,0,0],[0,0,0,0,0,0,0,0,0],[]]}`)
+  tab = open_save_text(
+    `{"year":2060,"stops":[[0,0,0,0,0,0],[0,0,0,0,0,0,0,0,0],[]]}`,
+    is_watched: true,
+  )
   expect tab.is_visible("Midsummer Fête") and sign_on(tab) == ["Limit 8"]
   expect tab.texts(css(".board dd"))[1] == "136"
 }
@@ -48,9 +50,7 @@ fn covers_tickets(part: BoundingBox, hub: BoundingBox) -> Bool {
 test "on any screen, the sign is in view with the wheel, and he's in nothing's way" {
   set_time_limit(120s)
   width = each(320, 383, 384, 390, 480, 639, 640, 820, 1280, 1920)
-  var season = season_after("xxxx", is_watched: true)
-  season.move_on()
-  tab = open_season(season)
+  tab = open_season(next_fair_after("xxxx", is_watched: true))
   for height in [320, 479, 481, 664, 800, 1180] {
     tab.resize(width, height)
     tab.scroll_by(css("html"), 0.0, -2000.0)

@@ -6,7 +6,7 @@ import ./page_helpers {
 with test_tabs
 
 const full_wheel = "FLLPPPLLBBLLLF"
-const finished_fair = `{"year":1953,"stops":[[0,2,4,4]]}`
+const finished_fair = "[[0,2,4,4]]"
 
 test "holding a key down spins the wheel, and draws nothing" {
   key = each("space", "enter")
@@ -46,8 +46,7 @@ test "Space on another button works that button, and not the wheel" {
 }
 
 test "Space doesn't turn the sound back on after it's been clicked off at the newsletter" {
-  tab = open_game()
-  tab.store(:local, "progress", finished_fair)
+  tab = open_saved(finished_fair)
   tab.store(:local, "options", `{"has_sound":true}`)
   tab.click("Sound")
   tab.press("space")
@@ -55,8 +54,7 @@ test "Space doesn't turn the sound back on after it's been clicked off at the ne
 }
 
 test "on either screen, a click on any tool hands the focus back to the game" {
-  tab = open_game()
-  if each(false, true) { tab.store(:local, "progress", finished_fair) }
+  tab = if each(false, true) { open_saved(finished_fair) } else { open_game() }
   tool = each(tab.texts(css(".toolbar button")))
 
   // A test can't click Pause unless the wheel is turning.
@@ -69,9 +67,8 @@ test "on either screen, a click on any tool hands the focus back to the game" {
 
 test "the toolbar stays where it is when it's clicked above a long newsletter" {
   set_time_limit(120s)
-  tab = open_game()
+  tab = open_saved(finished_fair)
   tab.resize(360, 640)
-  tab.store(:local, "progress", finished_fair)
   wait(1s)
   place = tab.bounding_box("Slow")
   tab.click("Slow")

@@ -1,6 +1,6 @@
 import test_tabs { BrowserTab, css }
 import ./page_helpers { open_game, open_saved, open_season, play }
-import ./season_helpers { season_after }
+import ./season_helpers { next_fair_after }
 
 with test_tabs
 
@@ -66,9 +66,7 @@ test "Granny's briefing follows the parish's mood" {
     ("PPP", "Let them write their letters. My nephew is the postman."),
     ("PPPP", "If anybody asks, we have never met. I've hired a van."),
   )
-  var season = season_after(plays)
-  season.move_on()
-  expect_remark(open_season(season), "Luckhursts", words)
+  expect_remark(open_season(next_fair_after(plays)), "Luckhursts", words)
 }
 
 // The sizes include those on both sides of where the styles change.

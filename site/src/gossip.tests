@@ -1,5 +1,5 @@
 import ./par { best_stop }
-import ./season_helpers { play_badly, season_after }
+import ./season_helpers { next_fair_after, play_badly, season_after }
 import ./wheel { run_at }
 
 // This is enough to finish Easter, and usually May.
@@ -116,9 +116,8 @@ test "Granny has a briefing for each watched fair" {
     ("bbb", "There's no limit on the other families, dear. It's called being respectable."),
     ("xxxx", "Right up to the limit and not one more, as your grandfather said of the sherry."),
   )
-  var season = season_after(plays, is_watched: true)
-  season.move_on()
-  expect remark_on(season) == Remark { speaker: :luckhurst, words }
+  expect remark_on(next_fair_after(plays, is_watched: true))
+    == Remark { speaker: :luckhurst, words }
 }
 
 fn watched_remark(year: Int, stops: [Int]) -> Remark {

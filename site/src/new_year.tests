@@ -2,8 +2,8 @@
 import test_tabs { BrowserTab, css, open_blank_tab, wait }
 import ./fair { Fair }
 import ./page_helpers {
-  bad_year, degrees_a_second, good_year, open_game, open_saved, open_season, open_watched,
-  saved_game, wheel_on,
+  bad_year, degrees_a_second, good_watched_year, good_year, open_game, open_saved, open_season,
+  open_watched, saved_game, wheel_on,
 }
 import ./season { Season }
 import ./season_helpers { play_to_par }
@@ -71,9 +71,7 @@ test "one rosette is enough to ask about, and the question closes if another tab
 }
 
 test "the watched game asks too, and going on there leaves the ordinary save alone" {
-  tab = open_watched(
-    "[[3,1,3,0,0],[4,4,1,1,0,0,0],[0,0,4,3,0,0,0],[0,0,0,0,8,6,3,0,0],[1,1,4,1,3,0,0,4,0,0,0]]"
-  )
+  tab = open_watched(good_watched_year)
   tab.store(:local, "progress", saved_game(good_year))
   tab.click("Begin 1954")
   expect tab.is_visible("You've won 5 rosettes in 1953, and its results won't be kept.")

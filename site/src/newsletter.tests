@@ -1,7 +1,7 @@
 import json
 import test_tabs { css, open_blank_tab, wait }
 import ./page_helpers {
-  christmas_after, draw_last_run, open_game, open_saved, open_season, open_watched, play, wheel_on,
+  draw_last_run, fullest_board, open_game, open_saved, open_season, open_watched, play, wheel_on,
 }
 import ./progress { Progress }
 import ./season_helpers { season_after }
@@ -46,8 +46,7 @@ test "a slip is pointed out, beside a way to make par, and the wheel can be trie
 test "the newsletter pins on the rosette that the score has earned" {
   (stops, score, rosettes) =
     each(("0,3,3,5,0,0,0", 98, "2nd"), ("0,0,0,0,2,0,0,0", 70, "3rd"), ("1,0,0,0,0,0,0", 64, ""))
-  tab = open_game()
-  tab.store(:local, "progress", `{"year":1953,"stops":[[0,2,4,4],[` + stops + "]]\}")
+  tab = open_saved("[[0,2,4,4],[{stops}]]")
   expect tab.texts(css(".result p")) == ["{score} against a par of 100"]
   expect tab.texts(css(".rosette text")).join("") == rosettes
 }
@@ -57,15 +56,13 @@ test "six of May's nine Luckhursts make the news, and five don't" {
     ("1,7,6,4,0,0,0", 6, "Luckhursts Fortunate Again"),
     ("4,4,1,4,0,1,0", 5, "Maypole Untangled at Last"),
   )
-  tab = open_game()
-  tab.store(:local, "progress", `{"year":1953,"stops":[[0,2,4,4],[` + stops + "]]\}")
+  tab = open_saved("[[0,2,4,4],[{stops}]]")
   expect tab.has_text(css(".account"), "The Luckhursts took {streak} at one go")
   expect tab.texts(css("h2")) == [headline]
 }
 
 test "Space works the newsletter's buttons" {
-  tab = open_game()
-  tab.store(:local, "progress", `{"year":1953,"stops":[[0,2,4,4]]}`)
+  tab = open_saved("[[0,2,4,4]]")
   tab.press_in("On to the May Fair", "space")
   expect tab.is_visible("1953 · fair 2 of 5") and tab.is_visible("Spin the wheel")
 }
@@ -94,9 +91,8 @@ test "a tap too many after the last draw neither wipes the prize nor skips the n
 test "each of the newsletter's buttons ignores clicks and taps for a second, and then works" {
   set_time_limit(120s)
   (is_tap, place) = (each(false, true), each(0..4))
-  tab = open_game()
+  tab = open_saved(fullest_board)
   tab.set_reduced_motion(true)
-  tab.store(:local, "progress", christmas_after("0,3,0,4,3,0,0,0,0,0,0,0,0,0"))
   draw_last_run(tab)
   (buttons, shown) = (tab.texts(css("#newsletter button")), tab.screen())
   expect buttons.size == 4

@@ -5,7 +5,7 @@ import test_tabs { BrowserTab, becomes_true, css, open_tab, wait }
 import ./fair { Fair }
 import ./progress { Progress }
 import ./season { Season }
-import ./season_helpers { play_badly }
+import ./season_helpers { next_fair_after }
 
 // Sound needs a real browser, and every frame takes time to run, so tests have no sound and few
 // frames.
@@ -23,47 +23,51 @@ pub const good_year =
 // And these have no rosette.
 pub const bad_year = "[[1,4,6,0,0,0],[1,4,7,0,0,0,0,0],[0,2,6,0,0,0,0,0,0],[2,4,14,15,0,0,0,0,0,0,0],[7,8,14,15,0,0,0,0,0,0,0,0]]"
 
+// These are five first prizes with the Constable watching.
+pub const good_watched_year =
+  "[[3,1,3,0,0],[4,4,1,1,0,0,0],[0,0,4,3,0,0,0],[0,0,0,0,8,6,3,0,0],[1,1,4,1,3,0,0,4,0,0,0]]"
+
+// The stops of a year that has reached its last fair, and had these there.
+pub fn christmas_after(stops: [Int]) -> Text {
+  "[[0,2,4,6],[0,3,3,6,5,8],[5,9,8,13,11,11,11],[0,0,5,13,11,8,12,14],{json.encode(stops)}]"
+}
+
+// No two of Christmas's runs join up in this order, so these are the most draws that a fair can
+// have.
+pub const most_draws: List<Int> = [0, 3, 0, 4, 3, 0, 0, 0, 0, 0, 0, 0, 0, 0, 0]
+
+// The board lists all but the last of them, and five have a cost beside them.
+pub const fullest_board = christmas_after(most_draws[..most_draws.size - 1])
+
 // A saved game in 1953, with stops such as "[[0,2,0,0],[1]]".
 pub fn saved_game(stops: Str) -> Text { "\{\"year\":1953,\"stops\":{stops}\}" }
 
-// A game in which 1953's last fair has had these stops.
-pub fn christmas_after(stops: Str) -> Text {
-  saved_game("[[0,2,4,6],[0,3,3,6,5,8],[5,9,8,13,11,11,11],[0,0,5,13,11,8,12,14],[{stops}]]")
-}
-
-pub fn open_saved(stops: Str) -> BrowserTab {
+// Opens the page on a save's whole text. The helpers below are shorter for most games.
+pub fn open_save_text(text: Str, is_watched: Bool = false) -> BrowserTab {
   tab = open_game()
-  tab.store(:local, "progress", saved_game(stops))
+  tab.store(:local, if is_watched { "watched" } else { "progress" }, text)
+  if is_watched {
+    tab.store(:local, "options", `{"has_sound":false,"is_watched":true}`)
+  }
+
   tab
 }
 
-// Opens the page on a watched game in 1953.
+pub fn open_saved(stops: Str) -> BrowserTab { open_save_text(saved_game(stops)) }
+
 pub fn open_watched(stops: Str) -> BrowserTab {
-  tab = open_game()
-  tab.store(:local, "watched", saved_game(stops))
-  tab.store(:local, "options", `{"has_sound":false,"is_watched":true}`)
-  tab
+  open_save_text(saved_game(stops), is_watched: true)
 }
 
 pub fn open_season(season: Season) -> BrowserTab {
-  tab = if season.is_watched { open_watched("[]") } else { open_game() }
-  slot = if season.is_watched { "watched" } else { "progress" }
-  tab.store(:local, slot, json.encode(Progress.of(season)))
-  tab
+  open_save_text(json.encode(Progress.of(season)), is_watched: season.is_watched)
 }
 
 // Opens the page at the start of one of 1953's fairs. It has too few frames for `play`, which could
 // miss a narrow ticket, so use `stop_on`.
 pub fn open_at(fair: Fair) -> BrowserTab {
-  var season = Season(1953)
-  while season.fair() != fair {
-    play_badly(edit season)
-    season.move_on()
-  }
-
-  tab = open_game()
+  tab = open_season(next_fair_after("b".repeat(Int(fair))))
   tab.set_frame_rate(10)
-  tab.store(:local, "progress", json.encode(Progress.of(season)))
   tab
 }
 

@@ -1,6 +1,6 @@
 import test_tabs { css }
 import ./fair { Fair }
-import ./page_helpers { open_game, play, rotation, wheel_on }
+import ./page_helpers { open_game, open_save_text, play, rotation, saved_game, wheel_on }
 import ./season_helpers { play_badly }
 
 // This is enough to reach the third fair. The later ones are too slow to search hundreds of times.
@@ -60,8 +60,7 @@ test "playing back a save draws nothing from a raffle that's been stopped" {
 // In 1955, Easter's LLPPLLFLLTTTTL is played to par. May's FFBLLBLLTTTPTLLLLL then loses its Pike
 // and two Luckhursts, which leaves 4 + 4 + 16 + 49 to be had.
 test "a game that was saved by the first release still means the same" with test_tabs {
-  tab = open_game()
-  tab.store(:local, "progress", `{"year":1955,"stops":[[2,4,6,0],[11,3]]}`)
+  tab = open_save_text(`{"year":1955,"stops":[[2,4,6,0],[11,3]]}`)
   tab.reload()
   expect tab.is_visible("1955 · fair 2 of 5") and tab.is_visible("Suspicion 6%")
   expect wheel_on(tab) == "FFBBLLTTTTLLLLL"
@@ -121,10 +120,10 @@ test "the game goes on if it can't be saved" with test_tabs {
 test "a tab that slept through a fair catches up, and doesn't save over it" with test_tabs {
   tab = open_game()
   tab.hide()
-  tab.store(:local, "progress", `{"year":1953,"stops":[[0,2,4,4],[]]}`, is_heard: false)
+  tab.store(:local, "progress", saved_game("[[0,2,4,4],[]]"), is_heard: false)
   tab.show()
   play(tab, [0])
-  expect tab.stored(:local, "progress") == `{"year":1953,"stops":[[0,2,4,4],[0]]}`
+  expect tab.stored(:local, "progress") == saved_game("[[0,2,4,4],[0]]")
 }
 
 test "looking away loses nothing, even if it couldn't be saved" with test_tabs {

@@ -34,3 +34,10 @@ pub fn season_after(plays: Str, is_watched: Bool = false) -> Season {
 
   season
 }
+
+// The same, and then on to the next fair's full wheel.
+pub fn next_fair_after(plays: Str, is_watched: Bool = false) -> Season {
+  var season = season_after(plays, is_watched: is_watched)
+  season.move_on()
+  season
+}

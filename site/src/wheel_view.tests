@@ -6,7 +6,7 @@ import ./fair { Fair }
 import ./page_helpers {
   open_at, open_season, open_watched, rotation, stop_on, turn_almost_to, wait_for_award, wheel_on,
 }
-import ./season_helpers { season_after }
+import ./season_helpers { next_fair_after }
 
 with test_tabs
 
@@ -209,9 +209,7 @@ test "after a slip, the tips make all that's still possible" {
 test "following the tips makes par at every watched fair, without being stopped" {
   set_time_limit(120s)
   (plays, par) = each(("", 42), ("x", 64), ("xx", 108), ("xxx", 162), ("xxxx", 216))
-  var season = season_after(plays, is_watched: true)
-  season.move_on()
-  tab = open_season(season)
+  tab = open_season(next_fair_after(plays, is_watched: true))
   tab.set_frame_rate(10)
   tab.click("Tips")
   tab.press("space")

@@ -1,7 +1,7 @@
 import test_tabs { BoundingBox, BrowserTab, css, open_blank_tab, role, wait }
 import ./page_helpers {
-  bad_year, christmas_after, degrees_a_second, good_year, open_game, open_saved, open_season,
-  open_watched, play, rotation, saved_game, wheel_on,
+  bad_year, christmas_after, degrees_a_second, good_year, open_game, open_save_text, open_saved,
+  open_season, open_watched, play, rotation, saved_game, wheel_on,
 }
 import ./season_helpers { season_after }
 
@@ -115,9 +115,8 @@ test "a year that's refused stays in the box and changes nothing" {
 }
 
 test "the year after 9999 can be played, but not chosen" {
-  tab = open_game()
   saved = `{"year":10000,"stops":[[]]}`
-  tab.store(:local, "progress", saved)
+  tab = open_save_text(saved)
   expect wheel_on(tab) == "FLLLPLLBBLLFFF"
   tab.press("y")
   expect tab.value("Year") == "10000"
@@ -232,9 +231,8 @@ test "a key on the year's button opens the dialog, and holding it draws and rest
 
 test "a double click on the year doesn't restart, even if that button comes up under it" {
   set_time_limit(120s)
-  tab = open_game()
+  tab = open_saved(christmas_after([]))
   tab.resize(320, 480)
-  tab.store(:local, "progress", christmas_after(""))
   tab.press("y")
   wait(1s)
   restart = tab.bounding_box("Restart at Easter")
