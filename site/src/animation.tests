@@ -1,13 +1,15 @@
 // How fast the wheel really turns, measured from the drawing.
 import test_tabs { BrowserTab, css, wait }
 import ./fair { Fair }
-import ./page_helpers { degrees_a_second, most_draws, open_at, open_game, play, rotation, stop_on }
+import ./page_helpers {
+  degrees_a_second, figures, most_draws, open_at, open_game, play, rotation, stop_on,
+}
 
 with test_tabs
 
 fn expect_speed(tab: BrowserTab, degrees: Int) {
   expect (degrees_a_second(tab) - F64(degrees)).abs() < 0.1
-  expect tab.texts(css(".board dd")).last() == (F64(degrees) / 6.0).to_fixed(1)
+  expect figures(tab).last() == (F64(degrees) / 6.0).to_fixed(1)
 }
 
 test "the largest wheel quickens with every draw, as the board says, and Slow halves that" {

@@ -1,5 +1,8 @@
 import test_tabs { BoundingBox, css, role }
-import ./page_helpers { christmas_after, fullest_board, open_game, open_saved, open_watched, play }
+import ./layout_helpers { is_inside }
+import ./page_helpers {
+  christmas_after, figures, fullest_board, open_game, open_saved, open_watched, play,
+}
 
 with test_tabs
 
@@ -8,7 +11,7 @@ test "the board starts with par and the instructions" {
   tab = open_game()
   expect tab.texts(css(".board header > *")) == ["Easter Tombola", "1953 · fair 1 of 5"]
   expect tab.texts(css(".board dt")) == ["Score", "Par", "Still possible", "Turns a minute"]
-  expect tab.texts(css(".board dd")) == ["0", "66", "66", "9.0"]
+  expect figures(tab) == ["0", "66", "66", "9.0"]
   expect tab.has_text(css(".record"), "all 7 at once would make 49.")
   expect tab.is_visible("Suspicion 0%") and tab.is_visible("Nobody suspects a thing")
 }
@@ -25,18 +28,13 @@ test "the board lists each draw, and what a slip cost" {
 
   // Runs of 4 and 3 make 25, where all 7 would have made 49.
   expect tab.texts(css(".draws li")) == ["Pikes +9", "Luckhursts +16 cost 24"]
-  expect tab.texts(css(".board dd")) == ["25", "66", "42", "13.0"]
+  expect figures(tab) == ["25", "66", "42", "13.0"]
   expect tab.is_visible("Suspicion 1%")
   expect (tab.attribute(css(".track div"), "style") else "").contains("width: 1%")
 }
 
-// The frame is 8 pixels thick.
-fn is_framed(part: BoundingBox, board: BoundingBox) -> Bool {
-  board.x + 8.0 <= part.x
-    and part.x + part.width <= board.x + board.width - 8.0
-    and board.y + 8.0 <= part.y
-    and part.y + part.height <= board.y + board.height - 8.0
-}
+// This is how thick the board's frame is.
+const frame = 8.0
 
 test "the year's button is inside the frame, and large enough to press" {
   set_time_limit(120s)
@@ -44,7 +42,7 @@ test "the year's button is inside the frame, and large enough to press" {
   for (width, height) in [(320, 320), (480, 320), (390, 664), (1280, 800)] {
     tab.resize(width, height)
     button = tab.bounding_box(role(:button, "1953"))
-    expect is_framed(button, tab.bounding_box(css(".board")))
+    expect is_inside(button, tab.bounding_box(css(".board")), margin: frame)
     expect min(button.width, button.height) >= 24.0
   }
 }
@@ -53,9 +51,10 @@ test "the last figure is inside the frame on a small phone held sideways" {
   set_time_limit(120s)
   tab = open_saved(christmas_after([0, 3, 0]))
   tab.resize(480, 320)
-  expect is_framed(
+  expect is_inside(
     tab.bounding_box(css(".board dl > :last-child")),
     tab.bounding_box(css(".board")),
+    margin: frame,
   )
 }
 
@@ -76,7 +75,8 @@ test "on any screen, all that's on the board is inside its frame, and no figures
     for height in [320, 480, 1180] {
       tab.resize(width, height)
       board = tab.bounding_box(css(".board"))
-      outside = tab.bounding_boxes(css(".board *")).filter(part => not is_framed(part, board))
+      outside = tab.bounding_boxes(css(".board *"))
+        .filter(part => not is_inside(part, board, margin: frame))
       expect (width, height, outside.size) == (width, height, 0)
       expect board.x + board.width <= F64(width)
       expect not tab.overflows_horizontally(

@@ -1,6 +1,8 @@
 import test_tabs { BoundingBox, BrowserTab, css, wait }
+import ./layout_helpers { center_of, is_inside, screen_of }
 import ./page_helpers {
-  open_game, open_save_text, open_season, open_watched, play, rotation, saved_game, wheel_on,
+  figures, open_game, open_save_text, open_season, open_watched, play, rotation, saved_game,
+  wheel_on,
 }
 import ./season_helpers { next_fair_after }
 
@@ -19,7 +21,7 @@ test "the sign gives each fair's limit, and the board its par" {
   set_time_limit(120s)
   (plays, limit, par) = each(("x", 5, 64), ("xx", 7, 108), ("xxx", 9, 162), ("xxxx", 11, 216))
   tab = open_season(next_fair_after(plays, is_watched: true))
-  expect sign_on(tab) == ["Limit {limit}"] and tab.texts(css(".board dd"))[1] == "{par}"
+  expect sign_on(tab) == ["Limit {limit}"] and figures(tab)[1] == "{par}"
 }
 
 test "the sign allows for a long run that was dealt" {
@@ -28,19 +30,12 @@ test "the sign allows for a long run that was dealt" {
     is_watched: true,
   )
   expect tab.is_visible("Midsummer Fête") and sign_on(tab) == ["Limit 8"]
-  expect tab.texts(css(".board dd"))[1] == "136"
-}
-
-fn is_on_screen(part: BoundingBox, width: Int, height: Int) -> Bool {
-  0.0 <= part.x
-    and part.x + part.width <= F64(width)
-    and 0.0 <= part.y
-    and part.y + part.height <= F64(height)
+  expect figures(tab)[1] == "136"
 }
 
 // The tickets reach 236 from the wheel's center, where the hub reaches 80.
 fn covers_tickets(part: BoundingBox, hub: BoundingBox) -> Bool {
-  (x, y) = (hub.x + hub.width / 2.0, hub.y + hub.height / 2.0)
+  (x, y) = center_of(hub)
   (across, down) =
     (x - x.clamp(part.x, part.x + part.width), y - y.clamp(part.y, part.y + part.height))
   across.hypot(down) < hub.width / 2.0 * 236.0 / 81.0
@@ -57,7 +52,8 @@ test "on any screen, the sign is in view with the wheel, and he's in nothing's w
     (him, sign) = (tab.bounding_box(css(".constable")), tab.bounding_box(css(".sign")))
     is_in_the_way = covers_tickets(him, tab.bounding_box(css(".hub")))
       or tab.bounding_boxes(css("#lever, .board, .crowd, .tool")).any(part => him.overlaps(part))
-    expect (height, is_on_screen(sign, width, height), is_in_the_way) == (height, true, false)
+    expect (height, is_inside(sign, screen_of(width, height)), is_in_the_way)
+      == (height, true, false)
     expect sign.width >= 36.0 and not tab.overflows_horizontally(css(".sign"))
 
     // However far the page scrolls, the sign's number goes no sooner than the wheel.
@@ -92,7 +88,7 @@ test "he stops five across the seam, and the wheel stays for two seconds, whatev
   tab = open_watched("[[]]")
   get_stopped(tab)
   expect wheel_on(tab) == "LLPPPLLBBLLL" and marked_on(tab) == [0, 1, 9, 10, 11]
-  expect tab.texts(css(".board dd"))[..3] == ["4", "42", "0"]
+  expect figures(tab)[..3] == ["4", "42", "0"]
   expect tab.texts(css(".worth text")) == ["5", "in a row"] and tab.is_disabled("Stopped")
   (shown, held_at) = (tab.screen(), rotation(tab, ".face"))
   for key in ["space", "enter", "p", "space", "space"] {
@@ -154,7 +150,7 @@ test "a restart while he's speaking asks nothing, and he lets it go" {
 test "he stops six at May, and the year goes on though tickets were left" {
   tab = open_watched("[[3,1,3,0,0],[]]")
   play(tab, [10])
-  expect tab.texts(css(".board dd"))[2] == "60" and tab.count(css(".marked")) == 0
+  expect figures(tab)[2] == "60" and tab.count(css(".marked")) == 0
   play(tab, [9])
   expect tab.is_visible("6 in a row? I'll have to stop you there.")
   expect marked_on(tab) == [7, 8, 9, 10, 11, 12]
@@ -174,7 +170,7 @@ test "on any screen, his words are in view, and hide neither the tickets nor the
       words = tab.bounding_box(css(".objection"))
       is_in_the_way = covers_tickets(words, tab.bounding_box(css(".hub")))
         or words.overlaps(tab.bounding_box(css(".sign")))
-      expect (width, height, is_on_screen(words, width, height), is_in_the_way)
+      expect (width, height, is_inside(words, screen_of(width, height)), is_in_the_way)
         == (width, height, true, false)
     }
   }

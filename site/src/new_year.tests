@@ -1,9 +1,10 @@
 // Going on from a year's last newsletter.
 import test_tabs { BrowserTab, css, open_blank_tab, wait }
 import ./fair { Fair }
+import ./layout_helpers { tap_at }
 import ./page_helpers {
-  bad_year, degrees_a_second, good_watched_year, good_year, open_game, open_saved, open_season,
-  open_watched, saved_game, wheel_on,
+  bad_year, degrees_a_second, expect_easter, good_watched_year, good_year, open_game, open_saved,
+  open_season, open_watched, saved_game, wheel_on,
 }
 import ./season { Season }
 import ./season_helpers { play_to_par }
@@ -12,13 +13,7 @@ with test_tabs
 
 const question = "Leave 1953 behind?"
 const good_total = "The year's total was 986, against a par of 986."
-
-fn expect_easter_1954(tab: BrowserTab) {
-  expect tab.count(css("dialog")) == 0 and wheel_on(tab) == "LLBBLLPPPLLLTT"
-  expect tab.texts(css(".board header > *")) == ["Easter Tombola", "1954 · fair 1 of 5"]
-  expect tab.is_visible("Suspicion 0%")
-  expect tab.is_focused("Spin the wheel") and degrees_a_second(tab) == 0.0
-}
+const wheel_of_1954 = "LLBBLLPPPLLLTT"
 
 test "\"Begin 1954\" asks before it wipes five first prizes, and only \"Go on\" does" {
   set_time_limit(120s)
@@ -37,8 +32,7 @@ test "\"Begin 1954\" asks before it wipes five first prizes, and only \"Go on\" 
     }
   }
 
-  expect_easter_1954(tab)
-  expect tab.texts(css(".board dd")) == ["0", "66", "66", "9.0"]
+  expect_easter(tab, 1954, wheel_of_1954, 66)
   tab.press("space")
   expect degrees_a_second(tab) > 0.0
 }
@@ -46,7 +40,7 @@ test "\"Begin 1954\" asks before it wipes five first prizes, and only \"Go on\" 
 test "a year with no rosette goes on at once, and so does an earlier fair with one" {
   tab = open_saved(bad_year)
   tab.click("Begin 1954")
-  expect_easter_1954(tab)
+  expect_easter(tab, 1954, wheel_of_1954, 66)
   tab.store(:local, "progress", saved_game("[[0,2,0,0]]"))
   wait(1s)
   tab.click("On to the May Fair")
@@ -76,7 +70,7 @@ test "the watched game asks too, and going on there leaves the ordinary save alo
   tab.click("Begin 1954")
   expect tab.is_visible("You've won 5 rosettes in 1953, and its results won't be kept.")
   tab.click("Go on")
-  expect_easter_1954(tab)
+  expect_easter(tab, 1954, wheel_of_1954, 42)
   expect tab.stored(:local, "watched") == `{"year":1954,"stops":[[]]}`
   expect tab.stored(:local, "progress") == saved_game(good_year)
 }
@@ -86,7 +80,7 @@ test "a watched year in which he stopped every fair goes on at once" {
   expect tab.is_visible("The year's total was 0, against a par of 592.")
   expect tab.is_visible("Suspicion 100%")
   tab.click("Begin 1954")
-  expect_easter_1954(tab)
+  expect_easter(tab, 1954, wheel_of_1954, 42)
   expect tab.texts(css(".sign")) == ["Limit 4"]
 }
 
@@ -147,12 +141,6 @@ test "going on never wipes a game that this tab hadn't heard of" {
   expect tab.is_visible("The year's total was 954, against a par of 986.")
 }
 
-fn tap_at(tab: BrowserTab, part: Str, x: F64, y: F64) {
-  box = tab.bounding_box(css(part))
-  tab.finger_down(css(part), x - box.x, y - box.y)
-  tab.finger_up()
-}
-
 // On the last screen, "Go on" comes up right under the second press.
 test "a double click or tap on \"Begin 1954\" never answers \"Go on\"" {
   set_time_limit(120s)
@@ -167,10 +155,10 @@ test "a double click or tap on \"Begin 1954\" never answers \"Go on\"" {
     tab.scroll_by(css("html"), 0.0, 4000.0)
     begin = tab.bounding_box("Begin 1954")
     if is_tap {
-      (x, y) = (begin.x + begin.width / 2.0, begin.y + 5.0)
-      tap_at(tab, "footer .primary", x, y)
+      point = (begin.x + begin.width / 2.0, begin.y + 5.0)
+      tap_at(tab, css("footer .primary"), point)
       wait(200ms)
-      tap_at(tab, "dialog", x, y)
+      tap_at(tab, css("dialog"), point)
     } else {
       tab.point_at("Begin 1954", begin.width / 2.0, 5.0)
       tab.double_click("Begin 1954")

@@ -1,7 +1,8 @@
 import json
 import test_tabs { css, open_blank_tab, wait }
 import ./page_helpers {
-  draw_last_run, fullest_board, open_game, open_saved, open_season, open_watched, play, wheel_on,
+  draw_last_run, figures, fullest_board, open_game, open_saved, open_season, open_watched, play,
+  wheel_on,
 }
 import ./progress { Progress }
 import ./season_helpers { season_after }
@@ -24,7 +25,7 @@ test "a clean sweep makes the news, and leads on to the next fair" {
   expect wheel_on(tab) == "TLLLBFFLLPTPLLLLTT" and tab.is_focused("Spin the wheel")
 
   // Par is 9 for the Tolleys at the seam, 1 + 4 for B and FF, 1 + 4 for PTP, and 81.
-  expect tab.texts(css(".board dd")) == ["0", "100", "100", "9.0"]
+  expect figures(tab) == ["0", "100", "100", "9.0"]
 }
 
 test "a slip is pointed out, beside a way to make par, and the wheel can be tried again" {

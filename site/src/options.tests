@@ -1,15 +1,15 @@
 import test_tabs { css, open_tab }
-import ./page_helpers { open_game, open_watched, play, rotation, wheel_on }
+import ./page_helpers { figures, open_game, open_watched, play, rotation, wheel_on }
 
 with test_tabs
 
 test "a slow wheel goes at half the speed, still quickens, and is remembered" {
   tab = open_game()
   tab.click("Slow")
-  expect tab.texts(css(".board dd")).last() == "4.5" and tab.is_focused("Spin the wheel")
+  expect figures(tab).last() == "4.5" and tab.is_focused("Spin the wheel")
   play(tab, [0])
   tab.reload()
-  expect tab.texts(css(".board dd")).last() == "5.5"
+  expect figures(tab).last() == "5.5"
   expect tab.attribute("Slow", "aria-pressed") == "true"
 }
 
@@ -30,10 +30,10 @@ test "an option works even if it can't be saved" {
   tab = open_game()
   tab.set_storage_full(true)
   tab.click("Slow")
-  expect tab.texts(css(".board dd")).last() == "4.5"
+  expect figures(tab).last() == "4.5"
   tab.hide()
   tab.show()
-  expect tab.texts(css(".board dd")).last() == "4.5"
+  expect figures(tab).last() == "4.5"
 }
 
 test "sound is on until it's turned off" {
@@ -52,7 +52,7 @@ test "a tab that slept while Slow was turned on elsewhere catches up" {
   tab.hide()
   tab.store(:local, "options", `{"is_gentle":true,"has_sound":false}`, is_heard: false)
   tab.show()
-  expect tab.texts(css(".board dd")).last() == "4.5"
+  expect figures(tab).last() == "4.5"
 }
 
 test "options that were saved by an earlier release still open, and keep their keys" {
@@ -63,9 +63,9 @@ test "options that were saved by an earlier release still open, and keep their k
   expect tab.texts(css("[aria-pressed=true]")) == ["Slow", "Tips", "Constable"]
   expect tab.texts(css("[aria-pressed=false]")) == ["Sound"]
   expect wheel_on(tab) == "FLLLLBBLLLF" and tab.count(css(".tip")) == 1
-  expect tab.texts(css(".board dd")) == ["9", "42", "42", "5.5"]
+  expect figures(tab) == ["9", "42", "42", "5.5"]
   tab.click("Slow")
-  expect tab.texts(css(".board dd")) == ["9", "42", "42", "11.0"]
+  expect figures(tab) == ["9", "42", "42", "11.0"]
   expect tab.stored(:local, "options")
     == `{"is_gentle":false,"shows_tips":true,"has_sound":false,"is_watched":true}`
 }

@@ -76,6 +76,9 @@ pub fn wheel_on(tab: BrowserTab) -> Text {
   tab.texts(css(".face .ticket text")).map(surname => surname.first_bytes(1)).join("")
 }
 
+// The chalkboard's score, par, "Still possible" and "Turns a minute".
+pub fn figures(tab: BrowserTab) -> List<Text> { tab.texts(css(".board dd")) }
+
 // How many degrees clockwise an element is turned.
 pub fn rotation(tab: BrowserTab, selector: Str) -> F64 {
   transform = tab.attribute(css(selector), "transform") else panic("it has no transform")
@@ -88,6 +91,15 @@ pub fn degrees_a_second(tab: BrowserTab) -> F64 {
   start = rotation(tab, ".face")
   wait(200ms)
   5.0 * ((rotation(tab, ".face") - start + 360.0) % 360.0)
+}
+
+// A year has just begun, and is waiting for its first press.
+pub fn expect_easter(tab: BrowserTab, year: Int, wheel: Str, par: Int) {
+  expect tab.count(css("dialog")) == 0
+  expect tab.texts(css(".board header > *")) == ["Easter Tombola", "{year} · fair 1 of 5"]
+  expect wheel_on(tab) == wheel and figures(tab) == ["0", "{par}", "{par}", "9.0"]
+  expect tab.is_visible("Suspicion 0%")
+  expect tab.is_focused("Spin the wheel") and degrees_a_second(tab) == 0.0
 }
 
 // How many degrees the middle of a ticket has yet to turn before it's at the top.

@@ -1,6 +1,6 @@
 import test_tabs { css }
 import ./fair { Fair }
-import ./page_helpers { open_game, open_save_text, play, rotation, saved_game, wheel_on }
+import ./page_helpers { figures, open_game, open_save_text, play, rotation, saved_game, wheel_on }
 import ./season_helpers { play_badly }
 
 // This is enough to reach the third fair. The later ones are too slow to search hundreds of times.
@@ -65,7 +65,7 @@ test "a game that was saved by the first release still means the same" with test
   expect tab.is_visible("1955 · fair 2 of 5") and tab.is_visible("Suspicion 6%")
   expect wheel_on(tab) == "FFBBLLTTTTLLLLL"
   expect tab.texts(css(".draws li")) == ["Pikes +1", "Luckhursts +4 cost 26"]
-  expect tab.texts(css(".board dd")) == ["5", "104", "78", "13.0"]
+  expect figures(tab) == ["5", "104", "78", "13.0"]
   play(tab, [1])
   expect tab.stored(:local, "progress") == `{"year":1955,"stops":[[2,4,6,0],[11,3,1]]}`
 }
@@ -88,7 +88,7 @@ test "a reload keeps a draw that was still being counted" with test_tabs {
   tab.press("space")
   tab.reload()
   expect wheel_on(tab) == "LLPPPLLBBLLL" and tab.is_visible("Spin the wheel")
-  expect tab.texts(css(".board dd")) == ["4", "66", "66", "11.0"]
+  expect figures(tab) == ["4", "66", "66", "11.0"]
   tab.press("r")
   tab.reload()
   expect wheel_on(tab) == "FLLPPPLLBBLLLF"

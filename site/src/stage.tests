@@ -1,7 +1,7 @@
 import test_tabs { BrowserTab, css, wait }
 import ./family { Family }
 import ./page_helpers {
-  degrees_a_second, open_game, open_saved, play, rotation, wait_for_award, wait_for_ticket,
+  degrees_a_second, figures, open_game, open_saved, play, rotation, wait_for_award, wait_for_ticket,
   wheel_on,
 }
 
@@ -175,7 +175,7 @@ test "swiping up from the big button scrolls the page, and costs no run" {
     tab.finger_move(css("#lever"), 140.0, -170.0)
     tab.finger_up()
     expect tab.bounding_box(css("h1")).y < top - 100.0
-    expect wheel_on(tab) == "LLPPPLLBBLLL" and tab.texts(css(".board dd"))[..3] == ["4", "66", "66"]
+    expect wheel_on(tab) == "LLPPPLLBBLLL" and figures(tab)[..3] == ["4", "66", "66"]
     expect degrees_a_second(tab) == 0.0
   }
 

@@ -1,13 +1,11 @@
 // Swapping between the ordinary game and the watched one.
 import test_tabs { BrowserTab, css, wait }
 import ./page_helpers {
-  degrees_a_second, open_game, open_saved, open_watched, play, rotation, saved_game,
+  degrees_a_second, figures, open_game, open_saved, open_watched, play, rotation, saved_game,
   wait_for_ticket, wheel_on,
 }
 
 with test_tabs
-
-fn figures(tab: BrowserTab) -> List<Text> { tab.texts(css(".board dd"))[..3] }
 
 fn is_still(tab: BrowserTab) -> Bool {
   tab.is_visible("Spin the wheel") and degrees_a_second(tab) == 0.0
@@ -21,7 +19,9 @@ test "each game keeps its own place, through a switch during the count and a rel
   expect tab.is_visible("May Fair") and figures(tab)[..2] == ["10", "100"]
 
   tab.click("Constable")
-  expect wheel_on(tab) == "FLLPPPLLBBLLLF" and figures(tab) == ["0", "42", "42"] and is_still(tab)
+  expect wheel_on(tab) == "FLLPPPLLBBLLLF"
+    and figures(tab) == ["0", "42", "42", "9.0"]
+    and is_still(tab)
   tab.press("space")
   wait_for_ticket(tab, 3)
   tab.press("space")
@@ -31,7 +31,7 @@ test "each game keeps its own place, through a switch during the count and a rel
 
   tab.reload()
   tab.click("Constable")
-  expect wheel_on(tab).size == 11 and figures(tab) == ["9", "42", "42"]
+  expect wheel_on(tab).size == 11 and figures(tab) == ["9", "42", "42", "11.0"]
   tab.press("r")
   tab.reload()
   expect wheel_on(tab).size == 14 and tab.attribute("Constable", "aria-pressed") == "true"
@@ -72,9 +72,9 @@ test "tabs share the switch and both games, even while they're both spinning" {
   expect is_still(first) and first.attribute("Constable", "aria-pressed") == "true"
   second.press("space")
   play(first, [3])
-  expect figures(second) == ["9", "42", "42"] and is_still(second)
+  expect figures(second) == ["9", "42", "42", "11.0"] and is_still(second)
   second.click("Constable")
-  expect figures(first) == ["0", "66", "66"] and is_still(first)
+  expect figures(first) == ["0", "66", "66", "9.0"] and is_still(first)
 }
 
 test "a save of the other game doesn't disturb this one, and is there after a switch" {
@@ -123,6 +123,6 @@ test "a finger that's on the wheel or the button during a switch draws nothing f
   tab.finger_down(css(part), 180.0, y)
   tab.press_in("Constable", "enter")
   tab.finger_up()
-  expect is_still(tab) and figures(tab) == ["0", "42", "42"]
+  expect is_still(tab) and figures(tab) == ["0", "42", "42", "9.0"]
   expect tab.stored(:local, "progress") is none
 }

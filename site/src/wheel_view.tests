@@ -4,7 +4,8 @@ import math { tau }
 import test_tabs { BrowserTab, css, wait }
 import ./fair { Fair }
 import ./page_helpers {
-  open_at, open_season, open_watched, rotation, stop_on, turn_almost_to, wait_for_award, wheel_on,
+  figures, open_at, open_season, open_watched, rotation, stop_on, turn_almost_to, wait_for_award,
+  wheel_on,
 }
 import ./season_helpers { next_fair_after }
 
@@ -201,7 +202,7 @@ test "after a slip, the tips make all that's still possible" {
   tab.click("Tips")
   tab.press("space")
   stop_on(tab, 0)
-  expect tab.texts(css(".board dd"))[2] == "108"
+  expect figures(tab)[2] == "108"
   follow_tips(tab)
   expect tab.texts(css(".result p")) == ["108 against a par of 176"]
 }
@@ -223,7 +224,7 @@ test "after a slip, the star keeps off the Bramleys, who would join five Luckhur
   tab = open_watched("[[1]]")
   tab.click("Tips")
   expect tab.texts(css(".draws li")) == ["Luckhursts +4 cost 8"]
-  expect tab.texts(css(".board dd"))[2] == "34" and tipped_run(tab) != [6, 7]
+  expect figures(tab)[2] == "34" and tipped_run(tab) != [6, 7]
   tab.press("space")
   follow_tips(tab)
   expect tab.texts(css(".result p")) == ["34 against a par of 42"]

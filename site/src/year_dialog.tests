@@ -1,7 +1,8 @@
 import test_tabs { BoundingBox, BrowserTab, css, open_blank_tab, role, wait }
+import ./layout_helpers { is_inside, screen_of }
 import ./page_helpers {
-  bad_year, christmas_after, degrees_a_second, good_year, open_game, open_save_text, open_saved,
-  open_season, open_watched, play, rotation, saved_game, wheel_on,
+  bad_year, christmas_after, expect_easter, figures, good_year, open_game, open_save_text,
+  open_saved, open_season, open_watched, play, rotation, saved_game, wheel_on,
 }
 import ./season_helpers { season_after }
 
@@ -18,18 +19,8 @@ fn restart_from(tab: BrowserTab, typed: Str) {
   tab.press("enter")
 }
 
-fn figures(tab: BrowserTab) -> List<Text> { tab.texts(css(".board dd")) }
-
 fn saves(tab: BrowserTab) -> List<(Text, Text?)> {
   tab.stored_keys(:local).sorted().map(key => (key, tab.stored(:local, key)))
-}
-
-fn expect_easter(tab: BrowserTab, year: Int, wheel: Str, par: Int) {
-  expect tab.count(css("dialog")) == 0
-  expect tab.texts(css(".board header > *")) == ["Easter Tombola", "{year} · fair 1 of 5"]
-  expect wheel_on(tab) == wheel and figures(tab) == ["0", "{par}", "{par}", "9.0"]
-  expect tab.is_visible("Suspicion 0%")
-  expect tab.is_focused("Spin the wheel") and degrees_a_second(tab) == 0.0
 }
 
 test "typing replaces the year, and 1960 then runs like any other" {
@@ -341,13 +332,6 @@ test "the help lists Y, and points out the year's button" {
   expect tab.has_text(role(:dialog), "The one in a newsletter's dateline does the same.")
 }
 
-fn is_inside(part: BoundingBox, whole: BoundingBox) -> Bool {
-  whole.x <= part.x
-    and part.x + part.width <= whole.x + whole.width
-    and whole.y <= part.y
-    and part.y + part.height <= whole.y + whole.height
-}
-
 // Returns where the dialog's parts are.
 fn expect_fit(tab: BrowserTab, screen: BoundingBox) -> List<BoundingBox> {
   wait(1s)
@@ -362,7 +346,7 @@ fn expect_fit(tab: BrowserTab, screen: BoundingBox) -> List<BoundingBox> {
 test "on any screen, the dialog and its refusal can be read, and the new wheel comes into view" {
   set_time_limit(120s)
   (width, height) = each((320, 320), (480, 320), (390, 664), (1280, 800))
-  screen = BoundingBox { x: 0.0, y: 0.0, width: F64(width), height: F64(height) }
+  screen = screen_of(width, height)
   tab = open_blank_tab()
   if each(false, true) { tab.add_touch_screen() }
   tab.visit("/")
