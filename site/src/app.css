@@ -1,3 +1,24 @@
+/*
+The fairground has three layouts.
+- Side by side, for a computer, or a tablet or large phone held sideways. The wheel is on the left,
+  and the board is above the crowd on the right.
+- Crowd below, for a small phone held sideways, from 24rem up to 40rem wide. The board is beside the
+  wheel, and the crowd runs under both.
+- One column, for an upright screen under 52rem wide, and any screen under 24rem.
+
+These are all the sizes at which any style sheet changes. layout_helpers.tests has them too, so that
+the tests try both sides of each.
+  Under 22rem wide (352px)   The toolbar spreads into the page's margins.
+  Under 24rem (384px)        One column, even sideways.
+  Under 30rem (480px)        The title and the toolbar don't share a row, even on a short screen.
+  Under 40rem (640px)        The crowd goes below if it's sideways. The board's type is smaller, and
+                             the big button doesn't say "Space".
+  Under 44rem (704px)        The newsletter has one column.
+  Under 46rem (736px)        The toolbar fills its row, with labels under its icons.
+  Under 52rem (832px)        One column, if it's upright.
+  Under 30rem high (480px)   The title, the tools and the big button shrink, to make room for the wheel.
+*/
+
 .page {
   position: relative;
   isolation: isolate;

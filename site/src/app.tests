@@ -1,4 +1,5 @@
 import test_tabs { css, open_tab, wait }
+import ./layout_helpers { heights, widths }
 import ./page_helpers { christmas_after, fullest_board, open_game, open_saved, saved_game }
 
 with test_tabs
@@ -29,16 +30,17 @@ test "the button is still in view late in the longest fair" {
   expect box.y + box.height <= F64(height)
 }
 
-// The sizes include those on both sides of where the styles change.
 test "on any screen, the wheel and its button are in view, and stay put as the board fills" {
   set_time_limit(120s)
-  width = each(320, 480, 568, 667, 844, 1024, 1920)
-  heights = [320, 375, 479, 481, 607, 610, 700, 1180]
+  width = each(widths)
+
+  // The wheel's size follows the height, so this tries a few more.
+  all_heights = heights + [375, 607, 610, 700]
   tab = open_game()
   var places = List<test_tabs.BoundingBox>()
   for stops in [christmas_after([]), fullest_board] {
     tab.store(:local, "progress", saved_game(stops))
-    for height in heights {
+    for height in all_heights {
       tab.resize(width, height)
       (wheel, lever) = (tab.bounding_box(css(".wheel")), tab.bounding_box(css("#lever")))
       expect 0.0 <= wheel.y and lever.y + lever.height <= F64(height)
@@ -49,8 +51,8 @@ test "on any screen, the wheel and its button are in view, and stay put as the b
     }
   }
 
-  for index in 0..heights.size {
-    expect (places[index].y - places[index + heights.size].y).abs() < 1.0
+  for index in 0..all_heights.size {
+    expect (places[index].y - places[index + all_heights.size].y).abs() < 1.0
   }
 }
 

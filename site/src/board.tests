@@ -1,5 +1,5 @@
 import test_tabs { BoundingBox, css, role }
-import ./layout_helpers { is_inside }
+import ./layout_helpers { heights, is_inside, widths }
 import ./page_helpers {
   christmas_after, figures, fullest_board, open_game, open_saved, open_watched, play,
 }
@@ -59,8 +59,7 @@ test "the last figure is inside the frame on a small phone held sideways" {
 }
 
 // The boards have the longest word in a title, the instructions, the most draws, the widest stub
-// and the widest figures. The sizes include those on both sides of where the styles change, and the
-// narrowest that puts the board beside the wheel.
+// and the widest figures.
 test "on any screen, all that's on the board is inside its frame, and no figures overlap" {
   set_time_limit(120s)
   stops = each(
@@ -71,8 +70,8 @@ test "on any screen, all that's on the board is inside its frame, and no figures
     christmas_after([0, 0, 0, 3, 8, 9, 8, 12, 0]),
   )
   tab = open_saved(stops)
-  for width in [320, 321, 360, 384, 420, 480, 568, 639, 640, 667, 831, 832, 1024, 1920] {
-    for height in [320, 480, 1180] {
+  for width in widths {
+    for height in heights {
       tab.resize(width, height)
       board = tab.bounding_box(css(".board"))
       outside = tab.bounding_boxes(css(".board *"))

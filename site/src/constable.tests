@@ -1,5 +1,5 @@
 import test_tabs { BoundingBox, BrowserTab, css, wait }
-import ./layout_helpers { center_of, is_inside, screen_of }
+import ./layout_helpers { center_of, heights, is_inside, screen_of, widths }
 import ./page_helpers {
   figures, open_game, open_save_text, open_season, open_watched, play, rotation, saved_game,
   wheel_on,
@@ -41,12 +41,11 @@ fn covers_tickets(part: BoundingBox, hub: BoundingBox) -> Bool {
   across.hypot(down) < hub.width / 2.0 * 236.0 / 81.0
 }
 
-// The sizes include those on both sides of where the styles change.
 test "on any screen, the sign is in view with the wheel, and he's in nothing's way" {
   set_time_limit(120s)
-  width = each(320, 383, 384, 390, 480, 639, 640, 820, 1280, 1920)
+  width = each(widths)
   tab = open_season(next_fair_after("xxxx", is_watched: true))
-  for height in [320, 479, 481, 664, 800, 1180] {
+  for height in heights {
     tab.resize(width, height)
     tab.scroll_by(css("html"), 0.0, -2000.0)
     (him, sign) = (tab.bounding_box(css(".constable")), tab.bounding_box(css(".sign")))
@@ -164,8 +163,8 @@ test "on any screen, his words are in view, and hide neither the tickets nor the
   set_time_limit(120s)
   tab = open_watched("[[]]")
   get_stopped(tab)
-  for width in [320, 384, 390, 480, 639, 1280] {
-    for height in [320, 481, 664, 800] {
+  for width in widths {
+    for height in heights {
       tab.resize(width, height)
       words = tab.bounding_box(css(".objection"))
       is_in_the_way = covers_tickets(words, tab.bounding_box(css(".hub")))

@@ -1,4 +1,5 @@
 import test_tabs { BrowserTab, css, role, wait }
+import ./layout_helpers { heights, widths }
 import ./page_helpers {
   degrees_a_second, open_game, open_saved, open_watched, play, rotation, saved_game, wheel_on,
 }
@@ -279,14 +280,13 @@ test "a rosette that couldn't be saved is still asked about, and can be given ba
   expect wheel_on(tab) == full_wheel
 }
 
-// The sizes include those on both sides of where the styles change.
 test "on any screen, all seven tools are in view, with room for their labels" {
   set_time_limit(120s)
   tab = open_game()
   expect tab.texts(css(".tool"))
     == ["Pause", "Restart", "Slow", "Tips", "Sound", "Constable", "Help"]
-  for width in [320, 351, 352, 390, 479, 480, 640, 735, 736, 1280] {
-    for height in [320, 480, 664, 800] {
+  for width in widths {
+    for height in heights {
       tab.resize(width, height)
       parts = tab.bounding_boxes(css(".tool, h1"))
       misfits = parts.filter(part => {

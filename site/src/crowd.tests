@@ -1,4 +1,5 @@
 import test_tabs { BrowserTab, css }
+import ./layout_helpers { heights, widths }
 import ./page_helpers { open_game, open_saved, open_season, play }
 import ./season_helpers { next_fair_after }
 
@@ -69,12 +70,11 @@ test "Granny's briefing follows the parish's mood" {
   expect_remark(open_season(next_fair_after(plays)), "Luckhursts", words)
 }
 
-// The sizes include those on both sides of where the styles change.
 test "on any screen, the families' names can be read, and don't overlap" {
   set_time_limit(120s)
   tab = open_game()
-  for width in [320, 321, 383, 384, 390, 480, 568, 639, 640, 667, 831, 832, 1280] {
-    for height in [320, 480, 664, 1180] {
+  for width in widths {
+    for height in heights {
       tab.resize(width, height)
       labels = tab.bounding_boxes(css(".crowd :is(b, small)"))
       crowded = labels.filter(one => labels.count(other => one.overlaps(other)) > 1)

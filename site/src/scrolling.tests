@@ -1,13 +1,9 @@
 // What covers what, as the page scrolls.
 import test_tabs { BoundingBox, BrowserTab, css }
-import ./layout_helpers { center_of, tap_at }
+import ./layout_helpers { center_of, other_screens, small_screens, tap_at }
 import ./page_helpers { open_saved, open_watched, play, saved_game }
 
 with test_tabs
-
-const small_screens = [
-  (360, 320), (383, 375), (480, 320), (568, 320), (568, 480), (600, 400), (639, 375),
-]
 
 test "however far a small sideways screen scrolls, \"Stop!\" draws and the year opens its dialog" {
   set_time_limit(120s)
@@ -56,12 +52,6 @@ fn expect_nothing_covered(tab: BrowserTab, width: Int, height: Int, stage_parts:
     tab.scroll_by(css("html"), 0.0, 60.0)
   }
 }
-
-// These include the sizes on both sides of where the styles change.
-const other_screens = [
-  (320, 320), (321, 320), (384, 320), (384, 383), (639, 638), (640, 320), (667, 375), (390, 664),
-  (831, 900), (832, 900), (1024, 479), (1024, 640), (1920, 320),
-]
 
 // The games are a new one, one that he is stopping, and one with ten draws on the board.
 test "on any screen, however far it's scrolled, the stage is clear of the board and the crowd" {
