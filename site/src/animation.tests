@@ -26,6 +26,22 @@ test "the largest wheel quickens with every draw, as the board says, and Slow ha
   expect tab.is_visible("The Parish Pump")
 }
 
+// The test above has no draw that joins two runs, and only watches for a fifth of a second.
+test "the wheel also quickens when runs join up, and keeps to its speed for a whole second" {
+  tab = open_game()
+  tab.press("space")
+  for degrees in [54.0, 66.0, 78.0] {
+    wait(100ms)
+    start = rotation(tab, ".face")
+    wait(1s)
+    turn = (rotation(tab, ".face") - start + 360.0) % 360.0
+
+    // A second isn't a whole number of frames.
+    expect (turn - degrees).abs() < 1.5
+    play(tab, [3])
+  }
+}
+
 test "Slow takes hold of a wheel that's already turning, and lets go again" {
   tab = open_game()
   play(tab, [0])

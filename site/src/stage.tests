@@ -86,21 +86,6 @@ test "a touch is one press if it stays one finger, on the wheel or the button" {
   }
 }
 
-test "the wheel quickens with each draw" {
-  tab = open_game()
-  tab.press("space")
-  for degrees_a_second in [54.0, 66.0, 78.0] {
-    wait(100ms)
-    start = rotation(tab, ".face")
-    wait(1s)
-    turn = (rotation(tab, ".face") - start + 360.0) % 360.0
-
-    // A second isn't a whole number of frames.
-    expect (turn - degrees_a_second).abs() < 1.5
-    play(tab, [3])
-  }
-}
-
 test "the hub says what the run under the pointer is worth, and then counts it" {
   tab = open_game()
   expect tab.texts(css(".worth text")) == ["Finches", "4", "2 × 2"]
